@@ -1,0 +1,12 @@
+// Builds racks from generated values, for the other modules' tests.
+import ./records { Rack, Record }
+
+// Leaves out each record that's as sad as an earlier one.
+pub fn rack_from(first: Record, others: [Record]) -> Rack {
+  var rack: List<Record> = [first]
+  for record in others {
+    if rack.all(kept => kept.sadness != record.sadness) { rack.push(record) }
+  }
+
+  rack
+}
