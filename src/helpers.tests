@@ -1,4 +1,5 @@
-// Builds racks from generated values, for the other modules' tests.
+// Builds racks and programs for the other modules' tests.
+import ./cards { Program, link, parse_cards }
 import ./records { Rack, Record }
 
 // Leaves out each record that's as sad as an earlier one.
@@ -10,3 +11,5 @@ pub fn rack_from(first: Record, others: [Record]) -> Rack {
 
   rack
 }
+
+pub fn program_of(text: Str) -> Program { link(parse_cards(text)) }
