@@ -1,5 +1,5 @@
 // Builds racks and programs for the other modules' tests.
-import ./cards { Program, link, parse_cards }
+import ./cards { Action, Program, link, parse_cards }
 import ./records { Rack, Record }
 
 // Leaves out each record that's as sad as an earlier one.
@@ -13,3 +13,19 @@ pub fn rack_from(first: Record, others: [Record]) -> Rack {
 }
 
 pub fn program_of(text: Str) -> Program { link(parse_cards(text)) }
+
+// Points each jump at one of the cards.
+pub fn program_from(drawn: [Action<u8>]) -> Program {
+  var program = List<Action<Size>>()
+  for action in drawn {
+    program.push(match action {
+      :left => :left
+      :right => :right
+      :swap => :swap
+      :play => :play
+      :jump(target, condition) => :jump(Int(target) % drawn.size, condition)
+    })
+  }
+
+  program
+}
