@@ -1,0 +1,59 @@
+// Decides whether a program fills a request.
+import ./cards { Action }
+import ./machine { after }
+import ./records { Rack, Record }
+import ./requests { Request, is_wanted }
+import ./runs { Run, is_true_run }
+
+pub data Attempt { rack: Rack, wanted: Record, run: Run }
+pub type Verdict = solved(total_steps: Int) | failed(first: Attempt, failure_count: Int)
+
+// Sooner or later, the machine plays the requested record.
+pub spec fn fills(request: Request, program: [Action<Size>], rack: Rack) -> Bool {
+  request.wanted_slot(rack) is some(slot)
+    and any n: Int { after(program, rack, n).stop == :played(rack[slot]) }
+}
+
+// The rack has the requested record, and the machine never plays it.
+pub spec fn misses(request: Request, program: [Action<Size>], rack: Rack) -> Bool {
+  request.wanted_slot(rack) is not none and not fills(request, program, rack)
+}
+
+pub fn Attempt.is_right(self) -> Bool { @run.ending == :stopped(:played(@wanted)) }
+
+// Returns none if the rack can't fill the request.
+pub fn attempt(request: Request, program: [Action<Size>], rack: Rack) -> Attempt? {
+  claim (result is none) == (request.wanted_slot(rack) is none)
+  claim if result is some(made) { made.rack == rack and is_true_run(made.run, program, rack) }
+  claim if result is some(made) { made.is_right() == fills(request, program, rack) }
+
+  slot = try request.wanted_slot(rack)
+  run = runs.run(program, rack)
+  prove if run.ending is :stopped(stop) { after(program, rack, run.steps).stop == stop }
+  Attempt { rack, wanted: rack[slot], run }
+}
+
+pub fn judge(request: Request, program: [Action<Size>], racks: [Rack]) -> Verdict {
+  require every rack in racks { request.wanted_slot(rack) is not none }
+  claim (result is :solved(_)) == every rack in racks { fills(request, program, rack) }
+  claim if result is :failed(first, _) {
+    racks.has(first.rack) and misses(request, program, first.rack)
+  }
+
+  var total_steps = 0, failure_count = 0, first_failure: Attempt? = none
+  for at, rack in racks {
+    invariant (first_failure is none) == every i in 0..at { fills(request, program, racks[i]) }
+    invariant if first_failure is some(first) {
+      racks.has(first.rack) and misses(request, program, first.rack)
+    }
+
+    made = attempt(request, program, rack) else panic("every test rack has the requested record")
+    total_steps += made.run.steps
+    if not made.is_right() {
+      failure_count += 1
+      if first_failure is none { first_failure = made }
+    }
+  }
+
+  if first_failure is some(first) { :failed(first, failure_count) } else { :solved(total_steps) }
+}
