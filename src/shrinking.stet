@@ -1,0 +1,70 @@
+// Cuts a failing rack down to one that's easy to think about.
+import ./cards { Action }
+import ./judging { Attempt, attempt, misses }
+import ./records { Rack, Record }
+import ./requests { Request }
+
+// Every way to leave out some records. Leaving out one at a time would get stuck on a bug that
+// needs an even number of them, and nine records have only 510 such parts.
+fn parts_of(rack: Rack) -> List<List<Record>> {
+  var parts = List<List<Record>>()
+  for kept in 1..(1 << rack.size) - 1 {
+    var part = List<Record>()
+    for slot, record in rack {
+      if ((kept >> slot) & 1) == 1 { part.push(record) }
+    }
+
+    parts.push(part)
+  }
+
+  parts.sorted_by(part => part.size)
+}
+
+// Renumbers the records from 1 up, in the same order of sadness.
+fn renumbered(rack: Rack) -> List<Record> {
+  rack.map(record => Record {
+    ..record,
+    sadness: 1 + rack.count(other => other.sadness < record.sadness),
+  })
+}
+
+// Each of these has fewer records, fewer waltzes or lower numbers, so shrinking comes to an end.
+fn simpler_racks(rack: Rack) -> List<Rack> {
+  var simpler = List<Rack>()
+  for part in parts_of(rack) { simpler.push(part) }
+  for slot, record in rack {
+    if not record.is_waltz { continue }
+    var changed: List<Record> = copy rack
+    changed[slot].is_waltz = false
+    simpler.push(changed)
+  }
+
+  lowest = renumbered(rack)
+  if lowest != rack { simpler.push(lowest) }
+  simpler
+}
+
+fn simpler_failure(request: Request, program: [Action<Size>], rack: Rack) -> Attempt? {
+  claim if result is some(found) { misses(request, program, found.rack) }
+
+  for simpler in simpler_racks(rack) {
+    if attempt(request, program, simpler) is some(made) and not made.is_right() { return made }
+  }
+
+  none
+}
+
+// The cards still fail on the result, though maybe in another way.
+pub fn shrink(request: Request, program: [Action<Size>], failure: Attempt) -> Attempt {
+  proved require misses(request, program, failure.rack)
+  claim misses(request, program, result.rack)
+
+  var smallest = failure
+  while simpler_failure(request, program, smallest.rack) is some(simpler) {
+    invariant misses(request, program, smallest.rack)
+
+    smallest = simpler
+  }
+
+  smallest
+}
