@@ -1,0 +1,73 @@
+// Reads one line from the player.
+import ./cards { parse_cards }
+import ./decks { Edit }
+import ./requests { Request }
+
+pub table Verb | usage: Str       | purpose: Str {
+  cards        | "cards"          | "show your cards"
+  insert       | "insert N CARD"  | "put a card before card N"
+  replace      | "replace N CARD" | "put a card in place of card N"
+  move         | "move N M"       | "make card N card M"
+  remove       | "remove N"       | "take card N away"
+  clear        | "clear"          | "take all the cards away"
+  undo         | "undo"           | "take back the last change"
+  requests     | "requests"       | "list the requests"
+  request      | "request N"      | "work on request N"
+  hint         | "hint"           | "ask the bartender"
+  help         | "help"           | "show this"
+  quit         | "quit"           | "go home"
+}
+
+pub type Command =
+  | nothing
+  | change(Edit)
+  | undo
+  | show_cards
+  | show_requests
+  | choose(Request)
+  | hint
+  | help
+  | quit
+
+pub type BadCommand = wrong_usage(Verb) | no_such_request(Int)
+
+fn first_word(text: Str) -> (Str, Str) {
+  trimmed = text.trim()
+  word = trimmed.words().first() else ""
+  (word, trimmed[word.size..].trim())
+}
+
+fn number_for(verb: Verb, word: Str) -> Int { word.to_int() else fail BadCommand.wrong_usage(verb) }
+
+fn alone(verb: Verb, rest: Str, take command: Command) -> Command {
+  if not rest.is_empty() { fail BadCommand.wrong_usage(verb) }
+  command
+}
+
+fn request_numbered(number: Int) -> Request {
+  found = Request.all.first_where(request => request.number() == number)
+  found else fail BadCommand.no_such_request(number)
+}
+
+// A line that doesn't begin with a verb holds cards to add. A # begins a comment.
+pub fn parse_command(line: Str) -> Command {
+  text = line.cut('#').0.lower_ascii()
+  if text.is_blank() { return :nothing }
+  (word, rest) = first_word(text)
+  verb = Verb.from_name(word) else return :change(:add(parse_cards(text)))
+  (second, tail) = first_word(rest)
+  match verb {
+    :cards => alone(verb, rest, :show_cards)
+    :insert => :change(:insert(number_for(verb, second), parse_cards(tail)))
+    :replace => :change(:replace(number_for(verb, second), parse_cards(tail)))
+    :move => :change(:move(number_for(verb, second), number_for(verb, tail)))
+    :remove => :change(:remove(number_for(verb, rest)))
+    :clear => alone(verb, rest, :change(:clear))
+    :undo => alone(verb, rest, :undo)
+    :requests => alone(verb, rest, :show_requests)
+    :request => :choose(request_numbered(number_for(verb, rest)))
+    :hint => alone(verb, rest, :hint)
+    :help => alone(verb, rest, :help)
+    :quit => alone(verb, rest, :quit)
+  }
+}
