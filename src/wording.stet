@@ -1,0 +1,95 @@
+// The game's words. Each function returns whole lines, with no newline after the last.
+import printf
+import unicode
+import ./cards { BadCard, Card, Sensor }
+import ./commands { BadCommand, Verb }
+import ./decks { BadEdit }
+import ./requests { Request }
+
+pub const welcome = """
+  THE JUKEBOX PICKS HEARTBREAK
+
+  It's late, and everyone left in the bar wants a sad song. The jukebox's arm is
+  nearly blind, and does only what its instruction cards say. Arrange the cards
+  so that it plays the right record from any rack.
+
+  Type a card, such as `swap` or `play`, to add it. `help` lists all the cards.
+  """
+
+const card_help = """
+  A rack has 1 to 9 records, each with its own sadness: 9 is the saddest, and 4w
+  is a waltz. The arm starts at the first slot, on the left, with an empty hand.
+
+  Cards. Type one to add it, or several with ; between them.
+    left, right               step one slot along the rack, but not off its end
+    swap                      exchange what's in the hand with what's in the slot
+    play                      play the record in the hand, and stop
+    jump LABEL                go on from the card with that label
+    jump LABEL if SENSOR      the same, but only if the sensor is on
+    jump LABEL unless SENSOR  the same, but only if it's off
+  Any card can have a label, as in `top: right; jump top unless last`.
+  """
+
+fn indented_table(rows: [List<Text>], alignments: [unicode.Align] = []) -> Text {
+  unicode.format_table(rows, alignments).lines().map(line => "  {line}").join("\n")
+}
+
+pub fn help() -> Text {
+  var sensors = List<List<Text>>(), verbs = List<List<Text>>()
+  for sensor in Sensor.all { sensors.push([sensor.name, sensor.meaning]) }
+  for verb in Verb.all { verbs.push([verb.usage, verb.purpose]) }
+  "{card_help}\n\nSensors\n{indented_table(sensors)}\n\nCommands\n{indented_table(verbs)}"
+}
+
+pub fn request_card(request: Request) -> Text {
+  "Request {request.number()}: {request.title}\nPlay {request.wish}."
+}
+
+pub fn request_list() -> Text {
+  var rows = List<List<Text>>()
+  for request in Request.all {
+    rows.push(["{request.number()}", request.title, request.wish])
+  }
+
+  indented_table(rows)
+}
+
+// Lists the cards from the position `from` on.
+pub fn card_list(cards: [Card], from: Size = 0) -> Text {
+  if cards.is_empty() { return "You have no cards." }
+  var lines = List<Text>()
+  for at, card in cards[from..] {
+    number = "{from + at + 1}"
+    lines.push("{number.pad_start(3)}  {card.label_text().pad_end(7)} {card.action_text()}")
+  }
+
+  lines.join("\n")
+}
+
+fn quoted(typed: Str) -> Text { "\"{printf.replace_control_chars(typed)}\"" }
+
+pub fn bad_card(problem: BadCard) -> Text {
+  match problem {
+    :no_card => "A card is missing there. `help` lists the cards."
+    :not_a_card(text) => "The jukebox doesn't know {quoted(text)}. `help` lists what it knows."
+    :not_a_label(word) => "{quoted(word)} can't be a label. Use one word that begins with a letter."
+    :not_a_sensor(word) => {
+      names = Sensor.all.map(sensor => sensor.name).join(", ")
+      "The arm can't sense {quoted(word)}. Its sensors are: {names}."
+    }
+  }
+}
+
+pub fn bad_command(problem: BadCommand) -> Text {
+  match problem {
+    :wrong_usage(verb) => "Type `{verb.usage}` to {verb.purpose}."
+    :no_such_request(number) => "There's no request {number}. They go from 1 to {Request.all.size}."
+  }
+}
+
+pub fn bad_edit(problem: BadEdit) -> Text {
+  match problem {
+    :no_such_card(number) => "There's no card {number}."
+    :nothing_to_undo => "There's nothing to undo."
+  }
+}
