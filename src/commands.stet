@@ -4,6 +4,7 @@ import ./decks { Edit }
 import ./requests { Request }
 
 pub table Verb | usage: Str       | purpose: Str {
+  run          | "run"            | "try your cards on all the test racks"
   cards        | "cards"          | "show your cards"
   insert       | "insert N CARD"  | "put a card before card N"
   replace      | "replace N CARD" | "put a card in place of card N"
@@ -22,6 +23,7 @@ pub type Command =
   | nothing
   | change(Edit)
   | undo
+  | run
   | show_cards
   | show_requests
   | choose(Request)
@@ -57,6 +59,7 @@ pub fn parse_command(line: Str) -> Command {
   verb = Verb.from_name(word) else return :change(:add(parse_cards(text)))
   (second, tail) = first_word(rest)
   match verb {
+    :run => alone(verb, rest, :run)
     :cards => alone(verb, rest, :show_cards)
     :insert => :change(:insert(number_for(verb, second), parse_cards(tail)))
     :replace => :change(:replace(number_for(verb, second), parse_cards(tail)))

@@ -1,25 +1,32 @@
 // One sitting at the jukebox: takes the player's lines, and answers each.
-import ./cards { BadCard }
+import ./batches { deal }
+import ./cards { BadCard, BadLabel, link }
 import ./commands { BadCommand, Command, parse_command }
 import ./decks { BadEdit, Deck, Edit }
 import ./house
+import ./judging { judge }
+import ./reports { Score }
 import ./requests { Request }
+import ./shrinking { shrink }
 import ./wording
 
 // The player's work on one request.
-type Puzzle { deck: Deck }
+type Puzzle { deck: Deck, best: Score? = none }
 
 pub type Game {
+  seed: Int,
   request: Request = :last_record,
   puzzles: List<Puzzle>,
   pub readonly is_over: Bool = false,
 }
 
-pub fn Game.new() -> Game {
-  Game { puzzles: Request.all.map(_ => Puzzle { deck: Deck.new() }) }
+pub fn Game.new(seed: Int) -> Game {
+  Game { seed, puzzles: Request.all.map(_ => Puzzle { deck: Deck.new() }) }
 }
 
 fn Game.puzzle(self) -> edit Puzzle { @puzzles[Int(@request)] }
+
+fn Game.best(self, request: Request) -> Score? { @puzzles[Int(request)].best }
 
 pub fn Game.opening(self) -> Text { "{wording.welcome}\n\n{wording.request_card(@request)}" }
 
@@ -29,6 +36,7 @@ pub fn Game.answer(edit self, line: Str) -> Text? {
     match e {
       BadCard(problem) => wording.bad_card(problem)
       BadCommand(problem) => wording.bad_command(problem)
+      BadLabel(problem) => wording.bad_label(problem)
       BadEdit(problem) => wording.bad_edit(problem)
     }
   }
@@ -42,13 +50,14 @@ fn Game.obey(edit self, command: Command) -> Text? {
       @puzzle().deck.undo()
       @card_list()
     }
+    :run => @run()
     :show_cards => "{wording.request_card(@request)}\n{@card_list()}"
-    :show_requests => wording.request_list()
+    :show_requests => reports.request_list(Request.all.map(request => (request, @best(request))))
     :choose(request) => {
       @request = request
       "{wording.request_card(request)}\n{@card_list()}"
     }
-    :hint => "The bartender says: {house.hint(@request)}"
+    :hint => "The bartender leans over.\n  {house.hint(@request)}"
     :help => wording.help()
     :quit => {
       @is_over = true
@@ -66,4 +75,22 @@ fn Game.change_cards(edit self, change: Edit) -> Text {
   show_from = if change is :add(_) { deck.cards.size } else { 0 }
   deck.apply(change)
   wording.card_list(deck.cards, show_from)
+}
+
+fn Game.run(edit self) -> Text {
+  request = @request
+  program = link(@puzzle().deck.cards)
+  racks = deal(request, @seed)
+  match judge(request, program, racks) {
+    :failed(first, failure_count) => {
+      smallest = shrink(request, program, first)
+      reports.failure(program.size, failure_count, first, smallest)
+    }
+    :solved(steps) => {
+      score = Score { cards: program.size, steps }
+      @puzzle().best = score.best_with(@best(request) else score)
+      unsolved = Request.all.first_where(other => @best(other) is none)
+      "{reports.success(score, house.score(request, racks))}\n{reports.whats_next(unsolved)}"
+    }
+  }
 }

@@ -1,6 +1,8 @@
+import ./records { rack_text }
+
 // Returns the answer to the last line.
 fn answer_to(lines: [Str]) -> Text {
-  var game = Game.new(), answer = ""
+  var game = Game.new(1959), answer = ""
   for line in lines { answer = game.answer(line) else "" }
   answer
 }
@@ -25,7 +27,7 @@ test "a mistake is explained, and changes nothing" {
     ("request 9", "There's no request 9. They go from 1 to 8."),
   )
 
-  var game = Game.new()
+  var game = Game.new(1959)
   _ = game.answer("swap")
   before = game
   expect game.answer(line) == expected
@@ -33,3 +35,56 @@ test "a mistake is explained, and changes nothing" {
 }
 
 expect not answer_to(["\u{1b}[2J"]).contains("\u{1b}")
+
+const walk = "top: jump done if last; right; jump top; done: swap; play"
+
+test "a solution's cards and steps are reported beside the house's" {
+  // `walk` takes three steps for each record. The house takes two, and two more for each rack.
+  records = deal(:last_record, 1959).sum(rack => rack.size)
+  lines = answer_to([walk, "run"]).lines()
+  expect lines[0] == "Solved! The right record played on all 500 racks."
+  expect lines[2].words().list()
+    == ["You", "5", (3 * records).with_commas(), (F64(3 * records) / 500.0).to_fixed(1)]
+  expect lines[3].words().list()[..4] == ["The", "house", "5", (2 * records + 1000).with_commas()]
+  expect lines[5] == "Someone at the bar is waiting for First Dance: type `request 2`."
+}
+
+test "the list of requests keeps the best score, and only a solution's" {
+  steps = (3 * deal(:last_record, 1959).sum(rack => rack.size)).with_commas()
+  list = answer_to([walk, "run", "insert 1 swap; swap", "run", "clear", "run", "requests"])
+  expect list.lines()[1].trim() == "* solved. Best: 5 cards, {steps} steps"
+  expect list.count("solved") == 1
+}
+
+test "a failure is counted, and shown on a shrunken rack" {
+  failing = deal(:last_record, 1959).filter(rack => rack.size > 1)
+  expect rack_text(failing[0]) == "2 4 9 1"
+  expect answer_to(["swap; play", "run"]) == """
+    Not yet. Your 2 cards failed on {failing.size} of 500 racks.
+      Failed on:  2 4 9 1
+      Shrunk to:  1 2
+      Wanted:     2, "You Took the Good Skillet"
+      Instead:    At step 2 the jukebox played 1, "Rain on My Hat".
+    """
+}
+
+test "each way to fail has its own words" {
+  (line, expected) = each(
+    ("", "At step 1 there was no card left"),
+    ("play", "At step 1 the arm played an empty hand."),
+    ("swap; left", "At step 2 the arm ran off the left end"),
+    ("top: right; jump top", "At step 1 the arm ran off the right end"),
+    (
+      "top: swap; jump top",
+      "Endless loop: after step 4, everything is exactly as it was at the start.",
+    ),
+    (
+      "swap; top: jump top",
+      "Endless loop: after step 2, everything is exactly as it was after step 1.",
+    ),
+    ("jump away", "A card jumps to away, but no card has that label."),
+    ("a: swap; a: play", "More than one card has the label a."),
+  )
+
+  expect answer_to([line, "run"]).contains(expected)
+}

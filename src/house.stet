@@ -1,16 +1,19 @@
 // The house's own solutions, which give the player a score to beat, and a hint for each request.
 import ./cards { Program, link, parse_cards }
+import ./judging { judge }
+import ./records { Rack }
+import ./reports { Score }
 import ./requests { Request }
 
 pub table hint(request: Request) -> Str {
-  :last_record       => "A rack may have just one record, so ask whether you're at the end before you step."
+  :last_record       => "A rack may have just one record, so check for the end before you step."
   :first_waltz       => "Look before you step: the very first record may be the waltz."
   :saddest           => "Hold the saddest so far, and trade up whenever you meet a sadder one."
-  :saddest_waltz     => "Any record is sadder than an empty hand, so there's no need to pick one up first."
+  :saddest_waltz     => "Any record is sadder than an empty hand, so you needn't pick one up first."
   :after_first_waltz => "Use two loops, one after the other. The first keeps its hand empty."
   :second_saddest    => "Carry the saddest to the far end and leave it there. Then walk back."
   :right_after_waltz => "A swap changes what's in the slot. Try working from right to left."
-  :before_saddest    => "Lifting a record leaves a gap, and a gap is a bookmark that you can find again."
+  :before_saddest    => "Lifting a record leaves a gap, and a gap is a bookmark you can find again."
 }
 
 fn solution(request: Request) -> Str {
@@ -49,6 +52,12 @@ fn solution(request: Request) -> Str {
   }
 }
 
-pub fn program(request: Request) -> Program {
+fn program(request: Request) -> Program {
   link(parse_cards(solution(request))) catch _ { panic("the house's cards are well formed") }
+}
+
+pub fn score(request: Request, racks: [Rack]) -> Score {
+  cards = program(request)
+  :solved(steps) = judge(request, cards, racks) else panic("the house's cards work on any rack")
+  Score { cards: cards.size, steps }
 }

@@ -5,12 +5,14 @@ import ./game { Game }
 
 // The Jukebox Picks Heartbreak: arrange instruction cards so that a nearly blind arm finds the
 // right sad record. Type `help` in the game for the cards and commands.
-data Options {}
+data Options {
+  seed: Int = 1959,  // chooses the test racks
+}
 
-Options is cli.Cli
+Options is cli.Cli { seed as "--seed N" }
 
-fn play() {
-  var game = Game.new(), input = io.stdin()
+fn play(seed: Int) {
+  var game = Game.new(seed), input = io.stdin()
   Console.print(game.opening())
   while not game.is_over and input.read_line() is some(line) {
     if game.answer(line.utf8_lossy()) is some(answer) { Console.print(answer) }
@@ -18,7 +20,7 @@ fn play() {
 }
 
 fn main() -> u8 {
-  _ = cli.read<Options>("jukebox") catch e { return cli.report(e) }
-  play() catch e { return io.report(2, "jukebox: {e}") }
+  options = cli.read<Options>("jukebox") catch e { return cli.report(e) }
+  play(options.seed) catch e { return io.report(2, "jukebox: {e}") }
   0
 }

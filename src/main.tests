@@ -21,3 +21,13 @@ test "the command line" with scenarios {
     expect run_command("--loud").exit_code == 2
   })
 }
+
+test "the seed decides the test racks" with scenarios {
+  with_tool(() => {
+    input = "swap; play\nrun\n"
+    usual = run_command("", input: input)
+    expect run_command("--seed 1959", input: input) == usual
+    other = run_command("--seed 7", input: input)
+    expect other.exit_code == 0 and other.stdout != usual.stdout
+  })
+}

@@ -1,7 +1,7 @@
 // The game's words. Each function returns whole lines, with no newline after the last.
 import printf
 import unicode
-import ./cards { BadCard, Card, Sensor }
+import ./cards { BadCard, BadLabel, Card, Sensor }
 import ./commands { BadCommand, Verb }
 import ./decks { BadEdit }
 import ./requests { Request }
@@ -13,7 +13,8 @@ pub const welcome = """
   nearly blind, and does only what its instruction cards say. Arrange the cards
   so that it plays the right record from any rack.
 
-  Type a card, such as `swap` or `play`, to add it. `help` lists all the cards.
+  Type a card, such as `swap` or `play`, to add it, and `run` to try your cards.
+  `help` lists all the cards and commands.
   """
 
 const card_help = """
@@ -30,7 +31,7 @@ const card_help = """
   Any card can have a label, as in `top: right; jump top unless last`.
   """
 
-fn indented_table(rows: [List<Text>], alignments: [unicode.Align] = []) -> Text {
+pub fn indented_table(rows: [List<Text>], alignments: [unicode.Align] = []) -> Text {
   unicode.format_table(rows, alignments).lines().map(line => "  {line}").join("\n")
 }
 
@@ -43,15 +44,6 @@ pub fn help() -> Text {
 
 pub fn request_card(request: Request) -> Text {
   "Request {request.number()}: {request.title}\nPlay {request.wish}."
-}
-
-pub fn request_list() -> Text {
-  var rows = List<List<Text>>()
-  for request in Request.all {
-    rows.push(["{request.number()}", request.title, request.wish])
-  }
-
-  indented_table(rows)
 }
 
 // Lists the cards from the position `from` on.
@@ -91,5 +83,12 @@ pub fn bad_edit(problem: BadEdit) -> Text {
   match problem {
     :no_such_card(number) => "There's no card {number}."
     :nothing_to_undo => "There's nothing to undo."
+  }
+}
+
+pub fn bad_label(problem: BadLabel) -> Text {
+  match problem {
+    :missing(label) => "A card jumps to {label}, but no card has that label."
+    :repeated(label) => "More than one card has the label {label}."
   }
 }

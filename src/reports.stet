@@ -1,0 +1,89 @@
+// Tells the player how their cards did. Each function returns lines with no newline after the last.
+import ./batches { batch_size }
+import ./judging { Attempt }
+import ./records { Record, rack_text }
+import ./requests { Request }
+import ./wording { indented_table }
+
+// The steps are added up over the whole batch.
+pub data Score { cards: Size, steps: Int }
+
+// The fewest cards and the fewest steps may come from different solutions.
+pub fn Score.best_with(self, other: Score) -> Score {
+  Score { cards: min(@cards, other.cards), steps: min(@steps, other.steps) }
+}
+
+fn named(record: Record) -> Text { "{record.code()}, \"{record.title()}\"" }
+
+fn ending(made: Attempt) -> Text {
+  steps = made.run.steps
+  match made.run.ending {
+    :stopped(:played(record)) => "At step {steps} the jukebox played {named(record)}."
+    :stopped(:played_nothing) => "At step {steps} the arm played an empty hand. Only hiss."
+    :stopped(:off_left) => "At step {steps} the arm ran off the left end of the rack."
+    :stopped(:off_right) => "At step {steps} the arm ran off the right end of the rack."
+    :stopped(:out_of_cards) =>
+      "At step {steps} there was no card left, and nothing had been played."
+    :endless(since) => {
+      earlier = if since == 0 { "at the start" } else { "after step {since}" }
+      "Endless loop: after step {steps}, everything is exactly as it was {earlier}."
+    }
+  }
+}
+
+pub fn failure(card_count: Size, failure_count: Int, first: Attempt, smallest: Attempt) -> Text {
+  var rows: List<List<Text>> = [["Failed on:", rack_text(first.rack)]]
+  if smallest.rack != first.rack { rows.push(["Shrunk to:", rack_text(smallest.rack)]) }
+  rows.push(["Wanted:", named(smallest.wanted)])
+  rows.push(["Instead:", ending(smallest)])
+  """
+    Not yet. Your {card_count.with_noun("card", "cards")} failed on {failure_count} of {batch_size} racks.
+    {indented_table(rows)}
+    """
+}
+
+fn score_row(name: Str, score: Score) -> List<Text> {
+  per_rack = F64(score.steps) / F64(batch_size)
+  [name, "{score.cards}", score.steps.with_commas(), per_rack.to_fixed(1)]
+}
+
+fn remark(yours: Score, house: Score) -> Str {
+  if yours.cards < house.cards {
+    "Fewer cards than the house! The bartender pours you one for free."
+  } else if yours.steps < house.steps {
+    "Fewer steps than the house! The bartender slides you the peanuts."
+  } else if yours == house {
+    "You've matched the house. The bartender gives you a slow nod."
+  } else {
+    "Somebody weeps into a beer. The house still has you beat, though."
+  }
+}
+
+pub fn success(yours: Score, house: Score) -> Text {
+  var rows: List<List<Text>> = [["", "Cards", "Steps", "Steps a rack"]]
+  rows.push(score_row("You", yours))
+  rows.push(score_row("The house", house))
+  """
+    Solved! The right record played on all {batch_size} racks.
+    {indented_table(rows, [:left, :right, :right, :right])}
+    {remark(yours, house)}
+    """
+}
+
+pub fn whats_next(unsolved: Request?) -> Text {
+  request = unsolved else return "That's every request. There isn't a dry eye in the place."
+  "Someone at the bar is waiting for {request.title}: type `request {request.number()}`."
+}
+
+// Lists each request, with the player's best score if they've solved it.
+pub fn request_list(bests: [(Request, Score?)]) -> Text {
+  var rows = List<List<Text>>()
+  for (request, best) in bests {
+    rows.push(["{request.number()}", request.title, request.wish])
+    if best is some(score) {
+      rows.push(["", "", "* solved. Best: {score.cards} cards, {score.steps.with_commas()} steps"])
+    }
+  }
+
+  indented_table(rows)
+}
