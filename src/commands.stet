@@ -1,10 +1,13 @@
 // Reads one line from the player.
 import ./cards { parse_cards }
 import ./decks { Edit }
+import ./records { Rack, parse_rack }
 import ./requests { Request }
 
 pub table Verb | usage: Str       | purpose: Str {
   run          | "run"            | "try your cards on all the test racks"
+  watch        | "watch [RACK]"   | "see each step on the last example, or on a rack such as 3 1w 2"
+  more         | "more"           | "see the next page of steps"
   cards        | "cards"          | "show your cards"
   insert       | "insert N CARD"  | "put a card before card N"
   replace      | "replace N CARD" | "put a card in place of card N"
@@ -24,6 +27,8 @@ pub type Command =
   | change(Edit)
   | undo
   | run
+  | watch(Rack?)
+  | more
   | show_cards
   | show_requests
   | choose(Request)
@@ -60,6 +65,8 @@ pub fn parse_command(line: Str) -> Command {
   (second, tail) = first_word(rest)
   match verb {
     :run => alone(verb, rest, :run)
+    :watch => :watch(if rest.is_empty() { none } else { parse_rack(rest) })
+    :more => alone(verb, rest, :more)
     :cards => alone(verb, rest, :show_cards)
     :insert => :change(:insert(number_for(verb, second), parse_cards(tail)))
     :replace => :change(:replace(number_for(verb, second), parse_cards(tail)))

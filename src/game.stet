@@ -4,19 +4,22 @@ import ./cards { BadCard, BadLabel, link }
 import ./commands { BadCommand, Command, parse_command }
 import ./decks { BadEdit, Deck, Edit }
 import ./house
-import ./judging { judge }
+import ./judging { attempt, judge }
+import ./records { BadRack, Rack, parse_rack }
+import ./replays { Replay }
 import ./reports { Score }
 import ./requests { Request }
 import ./shrinking { shrink }
 import ./wording
 
-// The player's work on one request.
-type Puzzle { deck: Deck, best: Score? = none }
+// The player's work on one request. `example` is the rack that they last failed on or watched.
+type Puzzle { deck: Deck, best: Score? = none, example: Rack? = none }
 
 pub type Game {
   seed: Int,
   request: Request = :last_record,
   puzzles: List<Puzzle>,
+  replay: Replay? = none,  // It's dropped when the cards or the request change.
   pub readonly is_over: Bool = false,
 }
 
@@ -37,6 +40,7 @@ pub fn Game.answer(edit self, line: Str) -> Text? {
       BadCard(problem) => wording.bad_card(problem)
       BadCommand(problem) => wording.bad_command(problem)
       BadLabel(problem) => wording.bad_label(problem)
+      BadRack(problem) => wording.bad_rack(problem)
       BadEdit(problem) => wording.bad_edit(problem)
     }
   }
@@ -48,13 +52,17 @@ fn Game.obey(edit self, command: Command) -> Text? {
     :change(change) => @change_cards(change)
     :undo => {
       @puzzle().deck.undo()
+      @replay = none
       @card_list()
     }
     :run => @run()
+    :watch(rack) => @watch(rack else @puzzle().example else sample_rack())
+    :more => @next_page()
     :show_cards => "{wording.request_card(@request)}\n{@card_list()}"
     :show_requests => reports.request_list(Request.all.map(request => (request, @best(request))))
     :choose(request) => {
       @request = request
+      @replay = none
       "{wording.request_card(request)}\n{@card_list()}"
     }
     :hint => "The bartender leans over.\n  {house.hint(@request)}"
@@ -74,7 +82,8 @@ fn Game.change_cards(edit self, change: Edit) -> Text {
   // Adding cards leaves the others' numbers alone, so only the new ones are shown.
   show_from = if change is :add(_) { deck.cards.size } else { 0 }
   deck.apply(change)
-  wording.card_list(deck.cards, show_from)
+  @replay = none
+  wording.card_list(@puzzle().deck.cards, show_from)
 }
 
 fn Game.run(edit self) -> Text {
@@ -84,6 +93,7 @@ fn Game.run(edit self) -> Text {
   match judge(request, program, racks) {
     :failed(first, failure_count) => {
       smallest = shrink(request, program, first)
+      @puzzle().example = smallest.rack
       reports.failure(program.size, failure_count, first, smallest)
     }
     :solved(steps) => {
@@ -93,4 +103,21 @@ fn Game.run(edit self) -> Text {
       "{reports.success(score, house.score(request, racks))}\n{reports.whats_next(unsolved)}"
     }
   }
+}
+
+// This rack can fill every request.
+fn sample_rack() -> Rack { parse_rack("2 3w 5 1w 4") }
+
+fn Game.watch(edit self, rack: Rack) -> Text {
+  cards = @puzzle().deck.cards
+  program = link(cards)
+  made = attempt(@request, program, rack) else return "That rack doesn't have {@request.wish}."
+  @replay = Replay.new(cards, program, made)
+  @puzzle().example = rack
+  @next_page()
+}
+
+fn Game.next_page(edit self) -> Text {
+  if edit @replay is some(replay) and not replay.is_finished() { return replay.next_page() }
+  "There's no more to see. Type `watch` to start again."
 }

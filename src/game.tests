@@ -23,6 +23,8 @@ test "a mistake is explained, and changes nothing" {
     ("left; dance", "The jukebox doesn't know \"dance\". `help` lists what it knows."),
     ("jump 2", "\"2\" can't be a label. Use one word that begins with a letter."),
     ("move 1", "Type `move N M` to make card N card M."),
+    ("watch 1 x", "\"x\" isn't a record. Write 1 to 9, with a w after it for a waltz."),
+    ("watch 1 1w", "No two records in a rack can be equally sad."),
     ("move 1 2", "There's no card 2."),
     ("request 9", "There's no request 9. They go from 1 to 8."),
   )
@@ -65,6 +67,7 @@ test "a failure is counted, and shown on a shrunken rack" {
       Shrunk to:  1 2
       Wanted:     2, "You Took the Good Skillet"
       Instead:    At step 2 the jukebox played 1, "Rain on My Hat".
+    Type `watch` to see it happen.
     """
 }
 
@@ -87,4 +90,23 @@ test "each way to fail has its own words" {
   )
 
   expect answer_to([line, "run"]).contains(expected)
+}
+
+test "watch shows the last example, with the cards as they are now" {
+  expect answer_to(["swap; play", "run", "watch"]) == answer_to(["swap; play", "watch 1 2"])
+  expect answer_to(["swap; play", "run", "insert 1 right", "watch"]).ends_with("That's the one!")
+  expect answer_to(["watch 4w 9", "watch"]) == answer_to(["watch 4w 9"])
+}
+
+test "each request has its own example, and a sample to begin with" {
+  expect answer_to(["watch 7", "request {each(2..=8)}", "watch"]).contains("[2]  3w  5   1w  4")
+}
+
+expect answer_to(["request 2", "watch 1 2"]) == "That rack doesn't have the first waltz."
+
+test "more goes on with a replay, unless it's over or out of date" {
+  long = "swap;".repeat(50)
+  expect answer_to([long, "watch", "cards", "more"]).contains("At step 51")
+  line = each("more", "play", "undo", "request 2")
+  expect answer_to([long, "watch", line, "more"]).starts_with("There's no more to see.")
 }

@@ -31,6 +31,16 @@ fn ending(made: Attempt) -> Text {
   }
 }
 
+pub fn outcome(made: Attempt) -> Text {
+  verdict = if made.is_right() {
+    "That's the one!"
+  } else {
+    "The request was for {named(made.wanted)}."
+  }
+
+  "{ending(made)}\n{verdict}"
+}
+
 pub fn failure(card_count: Size, failure_count: Int, first: Attempt, smallest: Attempt) -> Text {
   var rows: List<List<Text>> = [["Failed on:", rack_text(first.rack)]]
   if smallest.rack != first.rack { rows.push(["Shrunk to:", rack_text(smallest.rack)]) }
@@ -39,6 +49,7 @@ pub fn failure(card_count: Size, failure_count: Int, first: Attempt, smallest: A
   """
     Not yet. Your {card_count.with_noun("card", "cards")} failed on {failure_count} of {batch_size} racks.
     {indented_table(rows)}
+    Type `watch` to see it happen.
     """
 }
 

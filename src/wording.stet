@@ -4,6 +4,7 @@ import unicode
 import ./cards { BadCard, BadLabel, Card, Sensor }
 import ./commands { BadCommand, Verb }
 import ./decks { BadEdit }
+import ./records { BadRack }
 import ./requests { Request }
 
 pub const welcome = """
@@ -90,5 +91,14 @@ pub fn bad_label(problem: BadLabel) -> Text {
   match problem {
     :missing(label) => "A card jumps to {label}, but no card has that label."
     :repeated(label) => "More than one card has the label {label}."
+  }
+}
+
+pub fn bad_rack(problem: BadRack) -> Text {
+  match problem {
+    :not_a_record(word) =>
+      "{quoted(word)} isn't a record. Write 1 to 9, with a w after it for a waltz."
+    :empty => "A rack needs at least one record."
+    :equally_sad => "No two records in a rack can be equally sad."
   }
 }
