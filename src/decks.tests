@@ -43,3 +43,19 @@ test "undo passes over an edit that changed nothing" {
   expect deck.cards.is_empty()
   expect deck.undo() fails BadEdit.nothing_to_undo
 }
+
+test "any edits can be undone, one at a time" (changes: List<Edit>) {
+  var deck = four_cards(), earlier = List<List<Card>>()
+  for change in changes {
+    before = deck.cards
+    deck.apply(change) catch _ {}
+    if deck.cards != before { earlier.push(before) }
+  }
+
+  for cards in reverse earlier {
+    deck.undo()
+    expect deck.cards == cards
+  }
+
+  expect deck == four_cards()
+}
