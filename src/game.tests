@@ -66,7 +66,7 @@ test "a failure is counted, and shown on a shrunken rack" {
       Failed on:  2 4 9 1
       Shrunk to:  1 2
       Wanted:     2, "You Took the Good Skillet"
-      Instead:    At step 2 the jukebox played 1, "Rain on My Hat".
+    At step 2 the jukebox played 1, "Rain on My Hat".
     Type `watch` to see it happen.
     """
 }

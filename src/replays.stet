@@ -63,7 +63,7 @@ pub fn Replay.next_page(edit self) -> Text {
   footer = if @is_finished() {
     reports.outcome(@made)
   } else {
-    "That's {@steps_shown} of {@made.run.steps} steps. Type `more` to go on."
+    "That's {@steps_shown.with_commas()} of {@made.run.steps.with_commas()} steps. Type `more` to go on."
   }
 
   "{indented_table(rows, [:right, :right])}\n{footer}"

@@ -45,10 +45,10 @@ pub fn failure(card_count: Size, failure_count: Int, first: Attempt, smallest: A
   var rows: List<List<Text>> = [["Failed on:", rack_text(first.rack)]]
   if smallest.rack != first.rack { rows.push(["Shrunk to:", rack_text(smallest.rack)]) }
   rows.push(["Wanted:", named(smallest.wanted)])
-  rows.push(["Instead:", ending(smallest)])
   """
     Not yet. Your {card_count.with_noun("card", "cards")} failed on {failure_count} of {batch_size} racks.
     {indented_table(rows)}
+    {ending(smallest)}
     Type `watch` to see it happen.
     """
 }
