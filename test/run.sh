@@ -14,3 +14,21 @@ expect_text 'Get home safe.'
 # A very long deck, a card at a time.
 { yes swap | head -n 100000; printf 'undo\nrun\n'; } | "$PROGRAM" > out
 expect_text 'Your 99,999 cards failed on 500 of 500 racks.'
+
+# A loop that takes 1.8 million steps to repeat: ten passes of 180,051, which rotate the records.
+{
+  printf 'top: '
+  yes 'swap;' | head -n 20001 | tr -d '\n'
+  echo 'jump back if last; right; jump top; back: left; jump back unless first; jump top'
+  echo 'watch 1 2 3 4 5 6 7 8 9'
+} | "$PROGRAM" > out
+expect_text "That's 40 of 1,800,510 steps."
+
+# Each answer arrives while the program is still waiting for the next line.
+mkfifo to_game from_game
+timeout 20 "$PROGRAM" < to_game > from_game &
+exec 3> to_game 4< from_game
+echo hint >&3
+grep -q 'The bartender leans over' <&4
+exec 3>&-
+wait
