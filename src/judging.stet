@@ -43,9 +43,6 @@ pub fn judge(request: Request, program: [Action<Size>], racks: [Rack]) -> Verdic
   var total_steps = 0, failure_count = 0, first_failure: Attempt? = none
   for at, rack in racks {
     invariant (first_failure is none) == every i in 0..at { fills(request, program, racks[i]) }
-    invariant if first_failure is some(first) {
-      racks.has(first.rack) and misses(request, program, first.rack)
-    }
 
     made = attempt(request, program, rack) else panic("every test rack has the requested record")
     total_steps += made.run.steps

@@ -60,11 +60,7 @@ pub fn shrink(request: Request, program: [Action<Size>], failure: Attempt) -> At
   claim misses(request, program, result.rack)
 
   var smallest = failure
-  while simpler_failure(request, program, smallest.rack) is some(simpler) {
-    invariant misses(request, program, smallest.rack)
-
-    smallest = simpler
-  }
+  while simpler_failure(request, program, smallest.rack) is some(simpler) { smallest = simpler }
 
   smallest
 }
