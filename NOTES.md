@@ -12,3 +12,17 @@
 4. If the machine comes back to exactly the same state, I'm told that it's an endless loop. I'm never told so about cards that would have stopped.
 5. The card count and the steps that I'm shown are the true ones, and the same seed gives the same racks.
 6. Every request can be solved.
+
+## Other rules
+- A request is about the rack as it stood before the arm moved.
+- `sadder` is on for any record when the hand is empty, and is never on at a gap.
+- Every card that's worked is one step, even a jump that isn't taken. Reaching for a card after the last is a step too, and fails. A label isn't a card.
+- A state is the next card, the arm's slot, the hand and every slot's contents. There's no limit on steps or cards.
+- The seed is 1959 unless `--seed` gives another. Each request has its own racks, which are the same on every `run`, and may include the same rack twice.
+- Shrinking starts from the first rack that failed. It leaves out records, turns waltzes into plain songs and lowers the numbers, but keeps the order. The result may fail in a different way, and the report describes the result's failure.
+- A missing or repeated label is allowed while editing, and is refused by `run` and `watch`. A label moves with its card, and goes when its card is removed or replaced.
+- Capitals and small letters are the same, and `#` begins a comment. A line with any mistake in it changes nothing.
+- Requests can be taken in any order. Each keeps its own cards, undo history and best score, in which the fewest cards and the fewest steps may come from different solutions.
+- The house's scores are good but not the best possible.
+- `watch` shows 40 steps at a time, and refuses a rack that doesn't have the requested record. Changing the cards or the request ends the replay.
+- The exit code is 0 after `quit` or the end of input, whether or not anything was solved, and 2 for a bad option or input that can't be read.
