@@ -1,3 +1,6 @@
+import crc
+import ./records { rack_text }
+
 test "the seed decides the racks" {
   request = each(Request.all)
   seed = each(0, -1, 1959, Int.max_value() - 1)
@@ -14,4 +17,24 @@ test "a batch has every size of rack, and wants a record from every slot" {
 
   expect racks.any(rack => rack.size > 3 and rack.all(record => record.is_waltz))
   expect racks.any(rack => rack.size > 3 and rack.all(record => not record.is_waltz))
+}
+
+// A checksum of each request's batch, which covers every rack and their order.
+fn checksums(seed: Int) -> Text {
+  Request.all
+    .map(request => {
+      lines = deal(request, seed).map(rack => rack_text(rack)).join("\n")
+      crc.crc32(0, lines).hex(8)
+    })
+    .join(" ")
+}
+
+// Players compare their scores by seed, so these mustn't change from one version to the next.
+test checksums {
+  1959            => "6c205426 b28995c2 f25c2e31 704c0ada 9e189d8a 727c9c50 bb506341 66a4b18a"
+  7               => "16fbb0a5 ff6bcdf8 74ff3672 ffae24a5 eac0e450 597a984a bd0acaba 64cb9697"
+  0               => "79649b3f d8295ded 5f729842 dcbec384 33a1200d 444c9e5f 88f1c3c1 956fe11c"
+  -1              => "08c5b153 03798ab1 c3e61475 4add386d 9892f808 8d78b42e 3759d4b8 5acbe807"
+  Int.min_value() => "ad143f92 29ed32fd 7300aa47 5eee471c 86f4b624 03e85aea 7ca0b577 d2e2b021"
+  Int.max_value() => "f28c8ddd 3aef6ccc 55884e7b 1491e2bf 8222035d ce277b64 e5e1b847 42af24c2"
 }

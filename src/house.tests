@@ -25,3 +25,9 @@ test "the house's cards work on every arrangement of up to five records" {
   request = each(Request.all)
   expect_solved_from([], request, program(request))
 }
+
+test "the house's scores on the usual seed never change" {
+  scores = Request.all.map(request => score(request, deal(request, 1959)))
+  expect scores.map(house => Int(house.cards)) == [5, 5, 6, 7, 9, 10, 10, 14]
+  expect scores.map(house => house.steps) == [5924, 2684, 9052, 12611, 10673, 17939, 18299, 25058]
+}

@@ -44,3 +44,9 @@ CARDS
 
 [ "$(grep -c '^Solved!' out)" = 8 ] || { cat out; exit 1; }
 [ "$(tail -n 1 out)" = "That's every request. There isn't a dry eye in the place." ]
+
+# The cards and steps of each solution, and then the house's.
+scores=$(awk '/^  (You|The house) / { printf "%s/%s ", $(NF - 2), $(NF - 1) }' out)
+[ "$scores" = "5/7,278 5/5,852 5/2,847 5/2,898 6/10,238 6/9,184 8/11,634 7/12,690 \
+8/9,371 9/10,801 11/15,483 10/17,127 12/12,214 10/17,310 15/24,628 14/23,712 " ] ||
+  { echo "the scores have changed: $scores"; exit 1; }
