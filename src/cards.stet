@@ -93,6 +93,27 @@ spec fn is_linked(action: Action<Size>, card: Card, cards: [Card]) -> Bool {
   }
 }
 
+// Two cards have this label.
+spec fn is_repeated(label: Str, cards: [Card]) -> Bool {
+  any i in 0..cards.size {
+    cards[i].label == label and any j in 0..i { cards[j].label == label }
+  }
+}
+
+// A card jumps to this label, and no card has it.
+spec fn is_missing(label: Str, cards: [Card]) -> Bool {
+  every card in cards { card.label != label }
+    and any card in cards { card.action is :jump(target, _) and target == label }
+}
+
+// No two cards share a label, and every jump has a card to go to.
+pub spec fn has_good_labels(cards: [Card]) -> Bool {
+  every i, card in cards {
+    (card.label is none or every j in 0..i { cards[j].label != card.label })
+      and (card.action is not :jump(label, _) or any other in cards { other.label == label })
+  }
+}
+
 fn link_card(card: Card, cards: [Card]) -> Action<Size> {
   claim if succeeds { is_linked(result, card, cards) }
 
@@ -110,12 +131,19 @@ fn link_card(card: Card, cards: [Card]) -> Action<Size> {
 
 // Turns each jump's label into a position.
 pub fn link(cards: [Card]) -> Program {
+  claim succeeds == has_good_labels(cards)
+  claim if fails BadLabel.repeated(label) { is_repeated(label, cards) }
+  claim if fails BadLabel.missing(label) { is_missing(label, cards) }
   claim if succeeds {
     result.size == cards.size and every i, card in cards { is_linked(result[i], card, cards) }
   }
 
   var program = List<Action<Size>>(), labels = Set<Text>()
-  for card in cards {
+  for at, card in cards {
+    invariant every label: Text {
+      labels.has(label) == any i in 0..at { cards[i].label == label }
+    }
+
     if card.label is some(label) {
       if labels.has(label) { fail BadLabel.repeated(label) }
       labels.add(label)
