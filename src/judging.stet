@@ -19,12 +19,26 @@ pub spec fn misses(request: Request, program: [Action<Size>], rack: Rack) -> Boo
   request.wanted_slot(rack) is not none and not fills(request, program, rack)
 }
 
+// The wanted record and the run are the right ones for the attempt's own rack.
+pub spec fn is_true_attempt(made: Attempt, request: Request, program: [Action<Size>]) -> Bool {
+  request.wanted_slot(made.rack) is some(slot)
+    and made.wanted == made.rack[slot]
+    and is_true_run(made.run, program, made.rack)
+}
+
+pub spec fn is_true_failure(made: Attempt, request: Request, program: [Action<Size>]) -> Bool {
+  is_true_attempt(made, request, program) and misses(request, program, made.rack)
+}
+
 pub fn Attempt.is_right(self) -> Bool { @run.ending == :stopped(:played(@wanted)) }
 
 // Returns none if the rack can't fill the request.
 pub fn attempt(request: Request, program: [Action<Size>], rack: Rack) -> Attempt? {
   claim (result is none) == (request.wanted_slot(rack) is none)
-  claim if result is some(made) { made.rack == rack and is_true_run(made.run, program, rack) }
+  claim if result is some(made) {
+    made.rack == rack and is_true_attempt(made, request, program)
+  }
+
   claim if result is some(made) { made.is_right() == fills(request, program, rack) }
 
   slot = try request.wanted_slot(rack)
@@ -37,7 +51,7 @@ pub fn judge(request: Request, program: [Action<Size>], racks: [Rack]) -> Verdic
   require every rack in racks { request.wanted_slot(rack) is not none }
   claim (result is :solved(_)) == every rack in racks { fills(request, program, rack) }
   claim if result is :failed(first, _) {
-    racks.has(first.rack) and misses(request, program, first.rack)
+    racks.has(first.rack) and is_true_failure(first, request, program)
   }
 
   var total_steps = 0, failure_count = 0, first_failure: Attempt? = none

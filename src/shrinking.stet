@@ -1,6 +1,6 @@
 // Cuts a failing rack down to one that's easy to think about.
 import ./cards { Action }
-import ./judging { Attempt, attempt, misses }
+import ./judging { Attempt, attempt, is_true_failure }
 import ./records { Rack, Record }
 import ./requests { Request }
 
@@ -45,7 +45,7 @@ fn simpler_racks(rack: Rack) -> List<Rack> {
 }
 
 fn simpler_failure(request: Request, program: [Action<Size>], rack: Rack) -> Attempt? {
-  claim if result is some(found) { misses(request, program, found.rack) }
+  claim if result is some(found) { is_true_failure(found, request, program) }
 
   for simpler in simpler_racks(rack) {
     if attempt(request, program, simpler) is some(made) and not made.is_right() { return made }
@@ -56,8 +56,8 @@ fn simpler_failure(request: Request, program: [Action<Size>], rack: Rack) -> Att
 
 // The cards still fail on the result, though maybe in another way.
 pub fn shrink(request: Request, program: [Action<Size>], failure: Attempt) -> Attempt {
-  proved require misses(request, program, failure.rack)
-  claim misses(request, program, result.rack)
+  proved require is_true_failure(failure, request, program)
+  claim is_true_failure(result, request, program)
 
   var smallest = failure
   while simpler_failure(request, program, smallest.rack) is some(simpler) { smallest = simpler }
