@@ -19,7 +19,8 @@
 - Every card that's worked is one step, even a jump that isn't taken. Reaching for a card after the last is a step too, and fails. A label isn't a card.
 - A state is the next card, the arm's slot, the hand and every slot's contents. There's no limit on steps or cards.
 - The seed is 1959 unless `--seed` gives another. Each request has its own racks, which are the same on every `run`, and may include the same rack twice.
-- Shrinking starts from the first rack that failed. It leaves out records, turns waltzes into plain songs and lowers the numbers, but keeps the order. The result may fail in a different way, and the report describes the result's failure.
+- Shrinking starts from the first rack that failed. It leaves out records, turns waltzes into plain songs and lowers the numbers, but keeps the order. An endless loop stays one, and a run that stopped still stops, though maybe in a different way. The report describes the result's failure.
+- If the first rack that failed isn't an endless loop and a later one is, `run` also names the first such rack, as it was dealt.
 - A missing or repeated label is allowed while editing, and is refused by `run` and `watch`. A label moves with its card, and goes when its card is removed or replaced.
 - Capitals and small letters are the same, and `#` begins a comment. A line with any mistake in it changes nothing.
 - Requests can be taken in any order. Each keeps its own cards, undo history and best score, in which the fewest cards and the fewest steps may come from different solutions.

@@ -91,10 +91,10 @@ fn Game.run(edit self) -> Text {
   program = link(@puzzle().deck.cards)
   racks = deal(request, @seed)
   match judge(request, program, racks) {
-    :failed(first, failure_count) => {
-      smallest = shrink(request, program, first)
+    :failed(failures) => {
+      smallest = shrink(request, program, failures.first)
       @puzzle().example = smallest.rack
-      reports.failure(program.size, failure_count, first, smallest)
+      reports.failure(program.size, failures, smallest)
     }
     :solved(steps) => {
       score = Score { cards: program.size, steps }

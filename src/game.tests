@@ -92,6 +92,34 @@ test "each way to fail has its own words" {
   expect answer_to([line, "run"]).contains(expected)
 }
 
+test "a loop is still a loop after shrinking" {
+  // On a single record, these cards would run off the end instead.
+  expect answer_to(["top: right; left; jump top", "run"]) == """
+    Not yet. Your 3 cards failed on 500 of 500 racks.
+      Failed on:  2 4 9 1
+      Shrunk to:  1 2
+      Wanted:     2, "You Took the Good Skillet"
+    Endless loop: after step 3, everything is exactly as it was at the start.
+    Type `watch` to see it happen.
+    """
+}
+
+test "a loop on a later rack is reported too, and shrinking doesn't make one" {
+  // These loop only on a single record.
+  cards = "top: jump top if last; swap; play"
+  expect answer_to([cards, "run"]) == """
+    Not yet. Your 3 cards failed on 500 of 500 racks.
+      Failed on:  2 4 9 1
+      Shrunk to:  1 2
+      Wanted:     2, "You Took the Good Skillet"
+    At step 3 the jukebox played 1, "Rain on My Hat".
+    Type `watch` to see it happen.
+    Another rack gives an endless loop: type `watch 3w`.
+    """
+
+  expect answer_to([cards, "watch 3w"]).contains("Endless loop: after step 1,")
+}
+
 test "watch shows the last example, with the cards as they are now" {
   expect answer_to(["swap; play", "run", "watch"]) == answer_to(["swap; play", "watch 1 2"])
   expect answer_to(["swap; play", "run", "insert 1 right", "watch"]).ends_with("That's the one!")

@@ -3,10 +3,13 @@ import ./cards { Action }
 import ./machine { after }
 import ./records { Rack, Record }
 import ./requests { Request, is_wanted }
-import ./runs { Run, is_true_run }
+import ./runs { Run, is_true_run, never_stops }
 
 pub data Attempt { rack: Rack, wanted: Record, run: Run }
-pub type Verdict = solved(total_steps: Int) | failed(first: Attempt, failure_count: Int)
+
+// The first failure may not be a loop, so the first rack with a loop is kept as well.
+pub data Failures { first: Attempt, count: Int, first_endless: Rack? }
+pub type Verdict = solved(total_steps: Int) | failed(Failures)
 
 // Sooner or later, the machine plays the requested record.
 pub spec fn fills(request: Request, program: [Action<Size>], rack: Rack) -> Bool {
@@ -32,6 +35,8 @@ pub spec fn is_true_failure(made: Attempt, request: Request, program: [Action<Si
 
 pub fn Attempt.is_right(self) -> Bool { @run.ending == :stopped(:played(@wanted)) }
 
+pub fn Attempt.is_endless(self) -> Bool { @run.ending is :endless(_) }
+
 // Returns none if the rack can't fill the request.
 pub fn attempt(request: Request, program: [Action<Size>], rack: Rack) -> Attempt? {
   claim (result is none) == (request.wanted_slot(rack) is none)
@@ -40,6 +45,7 @@ pub fn attempt(request: Request, program: [Action<Size>], rack: Rack) -> Attempt
   }
 
   claim if result is some(made) { made.is_right() == fills(request, program, rack) }
+  claim if result is some(made) { made.is_endless() == never_stops(program, rack) }
 
   slot = try request.wanted_slot(rack)
   run = runs.run(program, rack)
@@ -50,21 +56,30 @@ pub fn attempt(request: Request, program: [Action<Size>], rack: Rack) -> Attempt
 pub fn judge(request: Request, program: [Action<Size>], racks: [Rack]) -> Verdict {
   require every rack in racks { request.wanted_slot(rack) is not none }
   claim (result is :solved(_)) == every rack in racks { fills(request, program, rack) }
-  claim if result is :failed(first, _) {
-    racks.has(first.rack) and is_true_failure(first, request, program)
+  claim if result is :failed(failures) {
+    racks.has(failures.first.rack) and is_true_failure(failures.first, request, program)
   }
 
-  var total_steps = 0, failure_count = 0, first_failure: Attempt? = none
+  claim if result is :failed(failures) {
+    match failures.first_endless {
+      some(rack) => racks.has(rack) and never_stops(program, rack)
+      none => every rack in racks { not never_stops(program, rack) }
+    }
+  }
+
+  var total_steps = 0, count = 0, first_failure: Attempt? = none, first_endless: Rack? = none
   for at, rack in racks {
     invariant (first_failure is none) == every i in 0..at { fills(request, program, racks[i]) }
 
     made = attempt(request, program, rack) else panic("every test rack has the requested record")
     total_steps += made.run.steps
     if not made.is_right() {
-      failure_count += 1
+      count += 1
+      if first_endless is none and made.is_endless() { first_endless = rack }
       if first_failure is none { first_failure = made }
     }
   }
 
-  if first_failure is some(first) { :failed(first, failure_count) } else { :solved(total_steps) }
+  first = first_failure else return :solved(total_steps)
+  :failed(Failures { first, count, first_endless })
 }

@@ -1,6 +1,6 @@
 // Tells the player how their cards did. Each function returns lines with no newline after the last.
 import ./batches { batch_size }
-import ./judging { Attempt }
+import ./judging { Attempt, Failures }
 import ./records { Record, rack_text }
 import ./requests { Request }
 import ./wording { indented_table }
@@ -41,16 +41,21 @@ pub fn outcome(made: Attempt) -> Text {
   "{ending(made)}\n{verdict}"
 }
 
-pub fn failure(card_count: Size, failure_count: Int, first: Attempt, smallest: Attempt) -> Text {
+pub fn failure(card_count: Size, failures: Failures, smallest: Attempt) -> Text {
+  first = failures.first
   var rows: List<List<Text>> = [["Failed on:", rack_text(first.rack)]]
   if smallest.rack != first.rack { rows.push(["Shrunk to:", rack_text(smallest.rack)]) }
   rows.push(["Wanted:", named(smallest.wanted)])
-  """
-    Not yet. Your {card_count.with_noun("card", "cards")} failed on {failure_count} of {batch_size} racks.
+  report = """
+    Not yet. Your {card_count.with_noun("card", "cards")} failed on {failures.count} of {batch_size} racks.
     {indented_table(rows)}
     {ending(smallest)}
     Type `watch` to see it happen.
     """
+
+  if smallest.is_endless() { return report }
+  rack = failures.first_endless else return report
+  "{report}\nAnother rack gives an endless loop: type `watch {rack_text(rack)}`."
 }
 
 fn score_row(name: Str, score: Score) -> List<Text> {

@@ -7,6 +7,10 @@ import ./records { Rack }
 pub type Ending = stopped(Stop) | endless(since: Int)
 pub data Run { steps: Int, ending: Ending }
 
+pub spec fn never_stops(program: [Action<Size>], rack: Rack) -> Bool {
+  every n: Int { after(program, rack, n).stop is none }
+}
+
 // Says that the machine really does this.
 pub spec fn is_true_run(run: Run, program: [Action<Size>], rack: Rack) -> Bool {
   match run.ending {
@@ -15,7 +19,7 @@ pub spec fn is_true_run(run: Run, program: [Action<Size>], rack: Rack) -> Bool {
     }
     :endless(since) => 0 <= since < run.steps
       and after(program, rack, since) == after(program, rack, run.steps)
-      and every n: Int { after(program, rack, n).stop is none }
+      and never_stops(program, rack)
   }
 }
 

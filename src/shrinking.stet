@@ -44,23 +44,27 @@ fn simpler_racks(rack: Rack) -> List<Rack> {
   simpler
 }
 
-fn simpler_failure(request: Request, program: [Action<Size>], rack: Rack) -> Attempt? {
+fn simpler_failure(request: Request, program: [Action<Size>], failure: Attempt) -> Attempt? {
   claim if result is some(found) { is_true_failure(found, request, program) }
+  claim if result is some(found) { found.is_endless() == failure.is_endless() }
 
-  for simpler in simpler_racks(rack) {
-    if attempt(request, program, simpler) is some(made) and not made.is_right() { return made }
+  for simpler in simpler_racks(failure.rack) {
+    made = attempt(request, program, simpler) else continue
+    if not made.is_right() and made.is_endless() == failure.is_endless() { return made }
   }
 
   none
 }
 
-// The cards still fail on the result, though maybe in another way.
+// The cards still fail on the result. They may stop in another way, but shrinking never hides a
+// loop or makes one.
 pub fn shrink(request: Request, program: [Action<Size>], failure: Attempt) -> Attempt {
   proved require is_true_failure(failure, request, program)
   claim is_true_failure(result, request, program)
+  claim result.is_endless() == failure.is_endless()
 
   var smallest = failure
-  while simpler_failure(request, program, smallest.rack) is some(simpler) { smallest = simpler }
+  while simpler_failure(request, program, smallest) is some(simpler) { smallest = simpler }
 
   smallest
 }

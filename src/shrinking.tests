@@ -28,10 +28,12 @@ test "a shrunken rack still fails, is no larger, and has nothing more to lose" (
   if failure.is_right() { return }
   small = shrink(request, program, failure)
   expect attempt(request, program, small.rack) == small and not small.is_right()
+  expect small.is_endless() == failure.is_endless()
   expect small.rack.size <= failure.rack.size
   expect small.rack.all(record => record.sadness <= small.rack.size)
   for slot in 0..small.rack.size {
     shorter = Rack.of(small.rack[..slot] + small.rack[slot + 1..]) else continue
-    if attempt(request, program, shorter) is some(made) { expect made.is_right() }
+    made = attempt(request, program, shorter) else continue
+    expect made.is_right() or made.is_endless() != failure.is_endless()
   }
 }
