@@ -18,6 +18,8 @@ pub spec fn Machine.copies_of(self, record: Record) -> Int {
 }
 
 pub fn Machine.new(rack: Rack) -> Machine {
+  claim result.slots.size == rack.size and every i, record in rack { result.slots[i] == record }
+  claim result.arm == 0 and result.hand is none and result.next_card == 0 and result.stop is none
   claim every record: Record {
     result.copies_of(record) == rack.count(other => other == record)
   }
