@@ -3,7 +3,7 @@ import ./cards { Action }
 import ./machine { after }
 import ./records { Rack, Record }
 import ./requests { Request, is_wanted }
-import ./runs { Run, is_true_run, never_stops }
+import ./runs { Run, is_true_run, never_stops, run_length }
 
 pub data Attempt { rack: Rack, wanted: Record, run: Run }
 
@@ -33,12 +33,38 @@ pub spec fn is_true_failure(made: Attempt, request: Request, program: [Action<Si
   is_true_attempt(made, request, program) and misses(request, program, made.rack)
 }
 
+pub spec fn solves(request: Request, program: [Action<Size>], racks: [Rack]) -> Bool {
+  every rack in racks { fills(request, program, rack) }
+}
+
+pub spec fn steps_over(program: [Action<Size>], racks: [Rack]) -> Int {
+  racks.sum(rack => run_length(program, rack))
+}
+
+// The count is exact, and each example is the first of its kind.
+pub spec fn are_true_failures(
+  failures: Failures,
+  request: Request,
+  program: [Action<Size>],
+  racks: [Rack],
+) -> Bool {
+  failures.count == racks.count(rack => misses(request, program, rack))
+    and is_true_failure(failures.first, request, program)
+    and racks.find_where(rack => misses(request, program, rack)) is some(at)
+    and failures.first.rack == racks[at]
+    and match racks.find_where(rack => never_stops(program, rack)) {
+      some(endless_at) => failures.first_endless == racks[endless_at]
+      none => failures.first_endless is none
+    }
+}
+
 pub fn Attempt.is_right(self) -> Bool { @run.ending == :stopped(:played(@wanted)) }
 
 pub fn Attempt.is_endless(self) -> Bool { @run.ending is :endless(_) }
 
 // Returns none if the rack can't fill the request.
 pub fn attempt(request: Request, program: [Action<Size>], rack: Rack) -> Attempt? {
+  claim terminates
   claim (result is none) == (request.wanted_slot(rack) is none)
   claim if result is some(made) {
     made.rack == rack and is_true_attempt(made, request, program)
@@ -55,21 +81,26 @@ pub fn attempt(request: Request, program: [Action<Size>], rack: Rack) -> Attempt
 
 pub fn judge(request: Request, program: [Action<Size>], racks: [Rack]) -> Verdict {
   require every rack in racks { request.wanted_slot(rack) is not none }
-  claim (result is :solved(_)) == every rack in racks { fills(request, program, rack) }
-  claim if result is :failed(failures) {
-    racks.has(failures.first.rack) and is_true_failure(failures.first, request, program)
-  }
-
-  claim if result is :failed(failures) {
-    match failures.first_endless {
-      some(rack) => racks.has(rack) and never_stops(program, rack)
-      none => every rack in racks { not never_stops(program, rack) }
-    }
-  }
+  claim terminates
+  claim (result is :solved(_)) == solves(request, program, racks)
+  claim if result is :solved(total_steps) { total_steps == steps_over(program, racks) }
+  claim if result is :failed(failures) { are_true_failures(failures, request, program, racks) }
 
   var total_steps = 0, count = 0, first_failure: Attempt? = none, first_endless: Rack? = none
   for at, rack in racks {
     invariant (first_failure is none) == every i in 0..at { fills(request, program, racks[i]) }
+    invariant total_steps == steps_over(program, racks[..at])
+    invariant count == racks[..at].count(other => misses(request, program, other))
+    invariant if first_failure is some(first) {
+      is_true_failure(first, request, program)
+        and racks.find_where(other => misses(request, program, other)) is some(i)
+        and first.rack == racks[i]
+    }
+
+    invariant (first_endless is none) == every i in 0..at { not never_stops(program, racks[i]) }
+    invariant if first_endless is some(first) {
+      racks.find_where(other => never_stops(program, other)) is some(i) and first == racks[i]
+    }
 
     made = attempt(request, program, rack) else panic("every test rack has the requested record")
     total_steps += made.run.steps
