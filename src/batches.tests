@@ -19,6 +19,24 @@ test "a batch has every size of rack, and wants a record from every slot" {
   expect racks.any(rack => rack.size > 3 and rack.all(record => not record.is_waltz))
 }
 
+test "dealing falls back on the sample rack when its tries run out" {
+  var rng = random.new(1959)
+  expect rack_text(deal_fair_rack(edit rng, each(Request.all), 0)) == "2 3w 5 1w 4"
+}
+
+// The limit on tries relies on this.
+test "most racks can fill any given request" {
+  request = each(Request.all)
+  var rng = random.new(1959), fair = 0
+  for size in 1..=max_sadness {
+    for _ in 0..1000 {
+      fair += Int(request.wanted_slot(deal_rack(edit rng, size)) is not none)
+    }
+  }
+
+  expect fair > 6000
+}
+
 // A checksum of each request's batch, which covers every rack and their order.
 fn checksums(seed: Int) -> Text {
   Request.all

@@ -1,11 +1,11 @@
 // One sitting at the jukebox: takes the player's lines, and answers each.
-import ./batches { deal }
+import ./batches { deal, sample_rack }
 import ./cards { BadCard, BadLabel, link }
 import ./commands { BadCommand, Command, parse_command }
 import ./decks { BadEdit, Deck, Edit }
 import ./house
 import ./judging { attempt, judge }
-import ./records { BadRack, Rack, parse_rack }
+import ./records { BadRack, Rack }
 import ./replays { Replay }
 import ./reports { Score }
 import ./requests { Request }
@@ -104,9 +104,6 @@ fn Game.run(edit self) -> Text {
     }
   }
 }
-
-// This rack can fill every request.
-fn sample_rack() -> Rack { parse_rack("2 3w 5 1w 4") }
 
 fn Game.watch(edit self, rack: Rack) -> Text {
   cards = @puzzle().deck.cards
