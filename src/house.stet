@@ -1,9 +1,13 @@
 // The house's own solutions, which give the player a score to beat, and a hint for each request.
 import ./cards { Program, link, parse_cards }
-import ./judging { judge }
-import ./records { Rack }
+import ./judging { fills, judge, steps_over }
+import ./machine { Machine, after }
+import ./records { Rack, Record }
 import ./reports { Score }
-import ./requests { Request }
+import ./requests { Request, is_wanted }
+import ./runs
+
+part proofs/house
 
 pub table hint(request: Request) -> Str {
   :last_record       => "A rack may have just one record, so check for the end before you step."
@@ -52,12 +56,23 @@ fn solution(request: Request) -> Str {
   }
 }
 
-fn program(request: Request) -> Program {
+// These are read when the game is built, which lets the prover see their cards.
+const programs: List<Program> = Request.all.map(request => {
   link(parse_cards(solution(request))) catch _ { panic("the house's cards are well formed") }
-}
+})
+
+fn program(request: Request) -> Program { programs[Int(request)] }
 
 pub fn score(request: Request, racks: [Rack]) -> Score {
+  proved require every rack in racks { request.wanted_slot(rack) is not none }
+  claim result.cards == program(request).size
+    and result.steps == steps_over(program(request), racks)
+
+  // Those two count steps, and the prover can't rule out an overflow there.
+  claim never panics except [judge, runs.run]
+
   cards = program(request)
+  prove every rack in racks { fills(request, cards, rack) } by { works_on_any_rack(request, rack) }
   :solved(steps) = judge(request, cards, racks) else panic("the house's cards work on any rack")
   Score { cards: cards.size, steps }
 }
