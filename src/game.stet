@@ -1,10 +1,10 @@
 // One sitting at the jukebox: takes the player's lines, and answers each.
 import ./batches { deal, sample_rack }
-import ./cards { BadCard, BadLabel, link }
+import ./cards { BadCard, BadLabel, Program, has_good_labels, link }
 import ./commands { BadCommand, Command, parse_command }
 import ./decks { BadEdit, Deck, Edit }
 import ./house
-import ./judging { attempt, judge }
+import ./judging { are_true_failures, attempt, is_true_failure, judge, solves, steps_over }
 import ./records { BadRack, Rack }
 import ./replays { Replay }
 import ./reports { Score }
@@ -22,6 +22,7 @@ pub type Game {
   replay: Replay? = none,  // It's dropped when the cards or the request change.
   pub readonly is_over: Bool = false,
 }
+  claim @puzzles.size == Request.all.size
 
 pub fn Game.new(seed: Int) -> Game {
   Game { seed, puzzles: Request.all.map(_ => Puzzle { deck: Deck.new() }) }
@@ -35,6 +36,16 @@ pub fn Game.opening(self) -> Text { "{wording.welcome}\n\n{wording.request_card(
 
 // A line that's refused changes nothing, and a blank one gets no answer.
 pub fn Game.answer(edit self, line: Str) -> Text? {
+  claim @seed == old @seed
+  claim before Game.run(game) { game == old self }
+  claim if parse_command(line) returns :run and has_good_labels(old @puzzle().deck.cards) {
+    last Game.run returned report and result == report
+  }
+
+  claim if not (parse_command(line) returns :run) {
+    every request: Request { @best(request) == (old self).best(request) }
+  }
+
   @obey(parse_command(line)) catch e {
     match e {
       BadCard(problem) => wording.bad_card(problem)
@@ -47,6 +58,8 @@ pub fn Game.answer(edit self, line: Str) -> Text? {
 }
 
 fn Game.obey(edit self, command: Command) -> Text? {
+  claim if fails { self == old self }
+
   match command {
     :nothing => none
     :change(change) => @change_cards(change)
@@ -87,6 +100,46 @@ fn Game.change_cards(edit self, change: Edit) -> Text {
 }
 
 fn Game.run(edit self) -> Text {
+  spec asked = old @request
+  spec cards = old @puzzle().deck.cards
+  spec batch = deal(asked, old @seed)
+  claim succeeds == has_good_labels(cards)
+
+  // The answer is a report on the current request's cards and its whole batch.
+  claim if succeeds {
+    if solves(asked, link(cards), batch) {
+      last reports.success returned report and result.starts_with(report)
+    } else {
+      last reports.failure returned report and result == report
+    }
+  }
+
+  // A best score changes only for a solution, and only on the current request.
+  claim every other: Request {
+    earlier = (old self).best(other)
+    if succeeds and other == asked and solves(asked, link(cards), batch) {
+      steps = steps_over(link(cards), batch)
+      @best(other) is some(best) and match earlier {
+        some(had) =>
+          best.cards == min(cards.size, had.cards) and best.steps == min(steps, had.steps)
+        none => best.cards == cards.size and best.steps == steps
+      }
+    } else {
+      @best(other) == earlier
+    }
+  }
+
+  claim before reports.success(yours, _) {
+    yours.cards == cards.size and yours.steps == steps_over(link(cards), batch)
+  }
+
+  claim before reports.failure(card_count, failures, smallest) {
+    card_count == cards.size
+      and are_true_failures(failures, asked, link(cards), batch)
+      and is_true_failure(smallest, asked, link(cards))
+      and smallest.is_endless() == failures.first.is_endless()
+  }
+
   request = @request
   program = link(@puzzle().deck.cards)
   racks = deal(request, @seed)
