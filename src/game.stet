@@ -4,7 +4,9 @@ import ./cards { BadCard, BadLabel, Program, has_good_labels, link }
 import ./commands { BadCommand, Command, parse_command }
 import ./decks { BadEdit, Deck, Edit }
 import ./house
-import ./judging { are_true_failures, attempt, is_true_failure, judge, solves, steps_over }
+import ./judging {
+  are_true_failures, attempt, is_true_attempt, is_true_failure, judge, solves, steps_over,
+}
 import ./records { BadRack, Rack }
 import ./replays { Replay }
 import ./reports { Score }
@@ -159,6 +161,13 @@ fn Game.run(edit self) -> Text {
 }
 
 fn Game.watch(edit self, rack: Rack) -> Text {
+  claim before Replay.new(shown, linked, shown_attempt) {
+    shown == old @puzzle().deck.cards
+      and linked == link(shown)
+      and shown_attempt.rack == rack
+      and is_true_attempt(shown_attempt, old @request, linked)
+  }
+
   cards = @puzzle().deck.cards
   program = link(cards)
   made = attempt(@request, program, rack) else return "That rack doesn't have {@request.wish}."

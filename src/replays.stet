@@ -1,7 +1,7 @@
 // Shows one run a step at a time. A run can be very long, so it comes a page at a time.
 import ./cards { Card, Program }
 import ./judging { Attempt }
-import ./machine { Machine }
+import ./machine { Machine, after }
 import ./records { Record }
 import ./reports
 import ./wording { indented_table }
@@ -16,6 +16,7 @@ pub type Replay {
   machine: Machine,
   steps_shown: Int = 0,
 }
+  claim @steps_shown >= 0 and @machine == after(@program, @made.rack, @steps_shown)
 
 pub fn Replay.new(take cards: List<Card>, take program: Program, take made: Attempt) -> Replay {
   Replay { cards, program, machine: Machine.new(made.rack), made }

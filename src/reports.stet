@@ -16,6 +16,8 @@ pub fn Score.best_with(self, other: Score) -> Score {
 fn named(record: Record) -> Text { "{record.code()}, \"{record.title()}\"" }
 
 fn ending(made: Attempt) -> Text {
+  claim result.starts_with("Endless loop") == made.is_endless()
+
   steps = made.run.steps
   match made.run.ending {
     :stopped(:played(record)) => "At step {steps} the jukebox played {named(record)}."
@@ -42,6 +44,11 @@ pub fn outcome(made: Attempt) -> Text {
 }
 
 pub fn failure(card_count: Size, failures: Failures, smallest: Attempt) -> Text {
+  claim if smallest.is_endless() { result.contains("Endless loop") }
+  claim if not smallest.is_endless() and failures.first_endless is not none {
+    result.contains("endless loop")
+  }
+
   first = failures.first
   var rows: List<List<Text>> = [["Failed on:", rack_text(first.rack)]]
   if smallest.rack != first.rack { rows.push(["Shrunk to:", rack_text(smallest.rack)]) }
