@@ -1,4 +1,6 @@
-import ./records { rack_text }
+import ./cards { Action, Card }
+import ./helpers { model_run, program_from, program_of }
+import ./records { parse_rack, rack_text }
 
 // Returns the answer to the last line.
 fn answer_to(lines: [Str]) -> Text {
@@ -118,6 +120,96 @@ test "a loop on a later rack is reported too, and shrinking doesn't make one" {
     """
 
   expect answer_to([cards, "watch 3w"]).contains("Endless loop: after step 1,")
+}
+
+// Types each card with a label of its own.
+fn typed(program: Program) -> Text {
+  var line = ""
+  for at, action in program {
+    card = Card {
+      label: "c{at}",
+      action: match action {
+        :left => :left
+        :right => :right
+        :swap => :swap
+        :play => :play
+        :jump(target, condition) => :jump("c{target}", condition)
+      },
+    }
+
+    line.add("{card.label_text()} {card.action_text()};")
+  }
+
+  line
+}
+
+// Returns the rest of the line that begins with these words.
+fn line_after(start: Str, report: Str) -> Text? {
+  found = try report.lines().first_where(line => line.trim().starts_with(start))
+  found.trim().trim_prefix(start).trim()
+}
+
+fn is_model_failure(request: Request, program: Program, rack: Rack) -> Bool {
+  slot = request.wanted_slot(rack) else return false
+  model_run(program, rack).ending != :stopped(:played(rack[slot]))
+}
+
+fn is_model_loop(program: Program, rack: Rack) -> Bool {
+  model_run(program, rack).ending is :endless(_)
+}
+
+fn expect_true_report(request: Request, seed: Int, program: Program) {
+  var game = Game.new(seed)
+  for line in ["request {request.number()}", typed(program)] { _ = game.answer(line) }
+  report = game.answer("run") else ""
+  racks = deal(request, seed)
+  failing = racks.filter(rack => is_model_failure(request, program, rack))
+  expect (game.best(request) is not none) == failing.is_empty()
+  if failing.is_empty() {
+    steps = racks.sum(rack => model_run(program, rack).steps)
+    expect line_after("You", report) is some(row)
+      and row.words().list()[..2] == ["{program.size}", steps.with_commas()]
+    return
+  }
+
+  cards = program.size.with_noun("card", "cards")
+  expect report.starts_with("Not yet. Your {cards} failed on {failing.size} of 500 racks.")
+  expect line_after("Failed on:", report) == rack_text(failing[0])
+
+  small = parse_rack(line_after("Shrunk to:", report) else rack_text(failing[0]))
+  expect is_model_failure(request, program, small)
+  expect request.wanted_slot(small) is some(slot)
+    and line_after("Wanted:", report) == "{small[slot].code()}, \"{small[slot].title()}\""
+
+  expect report.contains(" step {model_run(program, small).steps}")
+  expect report.contains("Endless loop") == is_model_loop(program, small)
+  loops = failing.filter(rack => is_model_loop(program, rack))
+  expect report.lower_ascii().contains("endless loop") == not loops.is_empty()
+  if line_after("Another rack gives an endless loop:", report) is some(advice) {
+    expect advice == "type `watch {rack_text(loops[0])}`."
+  }
+
+  expect report.lines().all(line => line.size <= 80)
+}
+
+type FewCards = List<Action<u8>> where it.size <= 6
+
+test "what run prints agrees with the model" (request: Request, seed: Int, drawn: FewCards) {
+  expect_true_report(request, seed, program_from(drawn))
+}
+
+// Random cards seldom solve anything, or loop on only some racks.
+test "what run prints for solutions and near misses agrees with the model" {
+  request = each(Request.last_record, :saddest_waltz)
+  cards = each(
+    walk,
+    "top: right; left; jump top",
+    "top: jump top if last; swap; play",
+    "top: jump top if waltz; on: jump done if last; right; jump on; done: swap; play",
+    "top: jump on unless waltz; jump on unless sadder; swap; on: right; jump top unless last; play",
+  )
+
+  expect_true_report(request, 7, program_of(cards))
 }
 
 test "watch shows the last example, with the cards as they are now" {

@@ -1,6 +1,7 @@
-// Builds racks and programs for the other modules' tests.
+// Builds racks and programs for the other modules' tests, and has a plain model of a run.
 import ./cards { Action, Program, link, parse_cards }
 import ./records { Rack, Record }
+import ./runs { Run }
 
 // Leaves out each record that's as sad as an earlier one.
 pub fn rack_from(first: Record, others: [Record]) -> Rack {
@@ -28,4 +29,51 @@ pub fn program_from(drawn: [Action<u8>]) -> Program {
   }
 
   program
+}
+
+// Works the cards from the rules alone, and remembers every state. Sadness 0 stands for no record.
+pub fn model_run(program: Program, rack: [Record]) -> Run {
+  nothing = (0, false)
+  var slots = rack.map(record => (Int(record.sadness), record.is_waltz))
+  var hand = nothing, arm = 0, card = 0
+  var seen = List<Text>()
+  loop {
+    state = "{slots} {hand} {arm} {card}"
+    if seen.find(state) is some(since) { return Run { steps: seen.size, ending: :endless(since) } }
+    seen.push(state)
+    steps = seen.size
+    if card >= program.size { return Run { steps, ending: :stopped(:out_of_cards) } }
+    card += 1
+    match program[card - 1] {
+      :left => arm -= 1
+      :right => arm += 1
+      :swap => {
+        held = hand
+        hand = slots[arm]
+        slots[arm] = held
+      }
+      :play => {
+        if hand == nothing { return Run { steps, ending: :stopped(:played_nothing) } }
+        return Run {
+          steps,
+          ending: :stopped(:played(Record { sadness: hand.0, is_waltz: hand.1 })),
+        }
+      }
+      :jump(target, :always) => card = target
+      :jump(target, :when(sensor)) | :jump(target, :unless(sensor)) => {
+        is_on = match sensor {
+          :sadder => slots[arm].0 > hand.0
+          :waltz => slots[arm].1
+          :gap => slots[arm] == nothing
+          :first => arm == 0
+          :last => arm + 1 == slots.size
+        }
+
+        if is_on == (program[card - 1] is :jump(_, :when(_))) { card = target }
+      }
+    }
+
+    if arm < 0 { return Run { steps, ending: :stopped(:off_left) } }
+    if arm == slots.size { return Run { steps, ending: :stopped(:off_right) } }
+  }
 }

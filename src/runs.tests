@@ -1,5 +1,5 @@
-import ./cards { Condition, Program }
-import ./helpers { program_from, program_of, rack_from }
+import ./cards { Condition }
+import ./helpers { model_run, program_from, program_of, rack_from }
 import ./records { Record, parse_rack }
 
 fn run_text(cards: Str, rack: Str) -> Run { run(program_of(cards), parse_rack(rack)) }
@@ -19,53 +19,6 @@ test "coming back to a card with the records moved isn't a repeat" {
   steps_per_pass = 8 * 4 + 2 + 8 * 2 + 1
   expect run_text(rotate, "1 2 3 4 5 6 7 8 9")
     == Run { steps: 10 * steps_per_pass, ending: :endless(0) }
-}
-
-// Works the cards from the rules alone, and remembers every state. Sadness 0 stands for no record.
-fn model_run(program: Program, rack: [Record]) -> Run {
-  nothing = (0, false)
-  var slots = rack.map(record => (Int(record.sadness), record.is_waltz))
-  var hand = nothing, arm = 0, card = 0
-  var seen = List<Text>()
-  loop {
-    state = "{slots} {hand} {arm} {card}"
-    if seen.find(state) is some(since) { return Run { steps: seen.size, ending: :endless(since) } }
-    seen.push(state)
-    steps = seen.size
-    if card >= program.size { return Run { steps, ending: :stopped(:out_of_cards) } }
-    card += 1
-    match program[card - 1] {
-      :left => arm -= 1
-      :right => arm += 1
-      :swap => {
-        held = hand
-        hand = slots[arm]
-        slots[arm] = held
-      }
-      :play => {
-        if hand == nothing { return Run { steps, ending: :stopped(:played_nothing) } }
-        return Run {
-          steps,
-          ending: :stopped(:played(Record { sadness: hand.0, is_waltz: hand.1 })),
-        }
-      }
-      :jump(target, :always) => card = target
-      :jump(target, :when(sensor)) | :jump(target, :unless(sensor)) => {
-        is_on = match sensor {
-          :sadder => slots[arm].0 > hand.0
-          :waltz => slots[arm].1
-          :gap => slots[arm] == nothing
-          :first => arm == 0
-          :last => arm + 1 == slots.size
-        }
-
-        if is_on == (program[card - 1] is :jump(_, :when(_))) { card = target }
-      }
-    }
-
-    if arm < 0 { return Run { steps, ending: :stopped(:off_left) } }
-    if arm == slots.size { return Run { steps, ending: :stopped(:off_right) } }
-  }
 }
 
 test "a run agrees with a model that remembers every state" (
