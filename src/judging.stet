@@ -75,7 +75,6 @@ pub fn attempt(request: Request, program: [Action<Size>], rack: Rack) -> Attempt
 
   slot = try request.wanted_slot(rack)
   run = runs.run(program, rack)
-  prove if run.ending is :stopped(stop) { after(program, rack, run.steps).stop == stop }
   Attempt { rack, wanted: rack[slot], run }
 }
 
@@ -89,6 +88,8 @@ pub fn judge(request: Request, program: [Action<Size>], racks: [Rack]) -> Verdic
   var total_steps = 0, count = 0, first_failure: Attempt? = none, first_endless: Rack? = none
   for at, rack in racks {
     invariant (first_failure is none) == every i in 0..at { fills(request, program, racks[i]) }
+
+    // The totals cover just the racks so far.
     invariant total_steps == steps_over(program, racks[..at])
     invariant count == racks[..at].count(other => misses(request, program, other))
     invariant if first_failure is some(first) {

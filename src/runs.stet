@@ -65,6 +65,8 @@ pub fn run(program: [Action<Size>], rack: Rack) -> Run {
     invariant 0 <= kept_at <= steps and current.stop is none
     invariant current == after(program, rack, steps) and kept == after(program, rack, kept_at)
     invariant every n in kept_at + 1..=steps { after(program, rack, n) != kept }
+
+    // A state that's kept after the run's end is on the loop, and comes back before it's replaced.
     invariant steps < max(2 * kept_at, 1) and kept_at < 2 * length and steps < 3 * length
     invariant Machine.step.calls.size == steps
     decreases 3 * length - steps
@@ -79,13 +81,13 @@ pub fn run(program: [Action<Size>], rack: Rack) -> Run {
         after(program, rack, n).stop == if n >= steps { stop } else { none }
       } by {
         stays_stopped(program, rack, steps, n)
-        stays_stopped(program, rack, n, steps - 1)
       }
 
       return Run { steps, ending: :stopped(stop) }
     }
 
     if current == kept {
+      // The machine is in a loop, and has just been round it once.
       proof repeat_never_stops(program, rack, kept_at, steps)
       proof has_one_loop(program, rack, kept_at, steps)
       period = steps - kept_at
@@ -127,6 +129,5 @@ fn loop_start(program: [Action<Size>], rack: Rack, period: Int) -> Int {
     start += 1
   }
 
-  prove is_over_at(program, rack, start + period)
   start
 }

@@ -22,8 +22,6 @@ fn parts_of(rack: Rack) -> List<List<Record>> {
 
   var parts = List<List<Record>>()
   for kept in 1..(1 << rack.size) - 1 {
-    invariant every part in parts { is_simpler(part, rack) }
-
     var part = List<Record>()
     for slot, record in rack {
       invariant part.size <= slot and weight(part) + slot - part.size <= weight(rack[..slot])
@@ -70,7 +68,6 @@ fn simpler_racks(rack: Rack) -> List<Rack> {
   }
 
   lowest = renumbered(rack)
-  proof lower_numbers_weigh_less(lowest, rack)
   if lowest != rack { simpler.push(lowest) }
   simpler
 }
@@ -116,17 +113,4 @@ proof fn few_are_less_sad(rack: Rack, sadness: Sadness) {
     1,
     sadness,
   )
-}
-
-proof fn lower_numbers_weigh_less(lower: [Record], rack: [Record]) {
-  require lower.size == rack.size
-  require every i, record in rack {
-    lower[i].is_waltz == record.is_waltz and lower[i].sadness <= record.sadness
-  }
-
-  claim lower == rack or weight(lower) < weight(rack)
-
-  if rack.size > 0 {
-    lower_numbers_weigh_less(lower[..rack.size - 1], rack[..rack.size - 1])
-  }
 }

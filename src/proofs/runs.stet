@@ -75,8 +75,6 @@ proof fn same_state(a: Machine, b: Machine) {
   require a.slots.size <= 9, b.slots.size <= 9, a.stop == b.stop
   claim if state_number(a) == state_number(b) { a == b }
 
-  prove 20.power(9) == 512_000_000_000 by { unfold 20.power(9) 10 }
-
   if state_number(a) == state_number(b) { same_slots(a.slots, b.slots, 9) }
 }
 
@@ -90,11 +88,9 @@ proof fn comes_to_an_end(program: [Action<Size>], rack: Rack) {
 
   count = most_steps(program)
   if every n in 0..=count { not is_over_at(program, rack, n) } {
-    prove 20.power(9) == 512_000_000_000 by { unfold 20.power(9) 10 }
     prove every n in 0..count { 0 <= state_number(after(program, rack, n)) < count - 1 } by {
       keeps_its_slots(program, rack, n)
       prove not is_over_at(program, rack, n + 1)
-      prove after(program, rack, n).next_card < program.size
     }
 
     prove every n in 0..count {
@@ -102,9 +98,6 @@ proof fn comes_to_an_end(program: [Action<Size>], rack: Rack) {
         state_number(after(program, rack, n)) != state_number(after(program, rack, earlier))
       }
     } by {
-      prove not is_over_at(program, rack, n) and not is_over_at(program, rack, earlier)
-      keeps_its_slots(program, rack, n)
-      keeps_its_slots(program, rack, earlier)
       same_state(after(program, rack, n), after(program, rack, earlier))
     }
 
@@ -141,12 +134,6 @@ proof fn goes_round(program: [Action<Size>], rack: Rack, n: Int) {
       and after(program, rack, run_length(program, rack)).stop is none {
     after(program, rack, n + loop_size(program, rack)) == after(program, rack, n)
   }
-
-  entry = loop_entry(program, rack)
-  length = run_length(program, rack)
-  if n >= entry and after(program, rack, length).stop is none {
-    same_future(program, rack, entry, length, n - entry)
-  }
 }
 
 // If a running machine's state comes back, it's on that one loop, and has been all the way round.
@@ -161,7 +148,6 @@ proof fn has_one_loop(program: [Action<Size>], rack: Rack, early: Int, late: Int
   length = run_length(program, rack)
   size = loop_size(program, rack)
   runs_at(program, rack, early, late, length)
-  prove is_over_at(program, rack, late)
   if early >= length {
     goes_round(program, rack, early - size)
     goes_round(program, rack, late - size)
@@ -171,6 +157,7 @@ proof fn has_one_loop(program: [Action<Size>], rack: Rack, early: Int, late: Int
     if late - size > early {
       has_one_loop(program, rack, early, late - size)
     } else {
+      // Anything else would be a repeat before the first one.
       prove late - size == early or is_over_at(program, rack, early)
     }
   }
@@ -185,8 +172,6 @@ proof fn stops_at_the_end(program: [Action<Size>], rack: Rack, n: Int) {
   }
 
   length = run_length(program, rack)
-  stays_stopped(program, rack, length, n)
-  prove n >= length or not is_over_at(program, rack, max(n, 0))
   if after(program, rack, length).stop is none {
     runs_at(program, rack, loop_entry(program, rack), length, n)
   }
