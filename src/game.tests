@@ -1,4 +1,5 @@
-import ./cards { Action, Card }
+import ./cards { Action, Card, Sensor }
+import ./commands { Verb }
 import ./helpers { model_run, program_from, program_of }
 import ./records { parse_rack, rack_text }
 
@@ -24,6 +25,11 @@ test "a mistake is explained, and changes nothing" {
   (line, expected) = each(
     ("left; dance", "The jukebox doesn't know \"dance\". `help` lists what it knows."),
     ("jump 2", "\"2\" can't be a label. Use one word that begins with a letter."),
+    ("top:", "A card is missing there. `help` lists the cards."),
+    (
+      "jump a if blue",
+      "The arm can't sense \"blue\". Its sensors are: sadder, waltz, gap, first, last.",
+    ),
     ("move 1", "Type `move N M` to make card N card M."),
     ("watch 1 x", "\"x\" isn't a record. Write 1 to 9, with a w after it for a waltz."),
     ("watch 1 1w", "No two records in a rack can be equally sad."),
@@ -37,6 +43,18 @@ test "a mistake is explained, and changes nothing" {
   expect game.answer(line) == expected
   expect game == before
 }
+
+expect answer_to(["undo"]) == "There's nothing to undo."
+
+test "help lists every command and sensor" {
+  help = answer_to(["help"])
+  expect Verb.all.all(
+    verb => line_after(verb.usage, help) is not none and help.contains(verb.purpose)
+  )
+  expect Sensor.all.all(sensor => help.contains(sensor.meaning))
+}
+
+expect answer_to(["request 8", "hint"]).contains("a gap is a bookmark")
 
 expect not answer_to(["\u{1b}[2J"]).contains("\u{1b}")
 

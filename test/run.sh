@@ -11,6 +11,11 @@ expect_text '2          play'
 expect_text "The jukebox doesn't know"
 expect_text 'Get home safe.'
 
+# Input that can't be read.
+status=0
+"$PROGRAM" < . > out 2>&1 || status=$?
+[ "$status" = 2 ] || { echo "expected exit code 2, but got $status"; exit 1; }
+
 # A very long deck, a card at a time.
 { yes swap | head -n 100000; printf 'undo\nrun\n'; } | "$PROGRAM" > out
 expect_text 'Your 99,999 cards failed on 500 of 500 racks.'
