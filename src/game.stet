@@ -105,6 +105,7 @@ fn Game.run(edit self) -> Text {
   spec asked = old @request
   spec cards = old @puzzle().deck.cards
   spec batch = deal(asked, old @seed)
+  claim terminates
   claim succeeds == has_good_labels(cards)
 
   // The answer is a report on the current request's cards and its whole batch.
@@ -139,6 +140,7 @@ fn Game.run(edit self) -> Text {
     card_count == cards.size
       and are_true_failures(failures, asked, link(cards), batch)
       and is_true_failure(smallest, asked, link(cards))
+      and smallest.rack.size <= failures.first.rack.size
       and smallest.is_endless() == failures.first.is_endless()
   }
 
