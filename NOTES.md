@@ -18,7 +18,7 @@
 - `sadder` is on for any record when the hand is empty, and is never on at a gap.
 - Every card that's worked is one step, even a jump that isn't taken. Reaching for a card after the last is a step too, and fails. A label isn't a card.
 - A state is the next card, the arm's slot, the hand and every slot's contents. There's no limit on steps or cards.
-- The seed is 1959 unless `--seed` gives another. Each request has its own racks, which are the same on every `run`, and may include the same rack twice.
+- The seed is 1959 unless `--seed` gives another. Each request has its own racks, which are the same on every `run`, and may include the same rack twice. If 100 draws in a row lacked the requested record, the rack dealt would be 2 3w 5 1w 4, but that's too unlikely to happen for any seed.
 - Shrinking starts from the first rack that failed. It leaves out records, turns waltzes into plain songs and lowers the numbers, but keeps the order. An endless loop stays one, and a run that stopped still stops, though maybe in a different way. The report describes the result's failure.
 - If the first rack that failed isn't an endless loop and a later one is, `run` also names the first such rack, as it was dealt.
 - A missing or repeated label is allowed while editing, and is refused by `run` and `watch`. A label moves with its card, and goes when its card is removed or replaced.

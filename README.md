@@ -37,17 +37,36 @@ A rack has one to nine records. Each is written as its sadness, from 1 to 9, wit
 | `jump LABEL if SENSOR`, `jump LABEL unless SENSOR` | The same, depending on a sensor: `sadder`, `waltz`, `gap`, `first` or `last`. |
 
 ## What's proved
-These hold for any cards and any rack:
+These hold for any cards, any rack and any seed.
+
+The machine:
 - The arm never copies or loses a record, however long it runs.
-- Cards are judged a solution exactly when they play the requested record on every test rack. There are 500 test racks, and each has the requested record in it.
-- The record that the judge wants is the one that the request describes.
-- A shrunken rack has the requested record in it, and the cards still fail to play it.
-- A run that's judged endless has repeated a state exactly, and would never stop. A run that's judged to have stopped did so in that way, at that step.
-- A jump goes to the card with its label, and an edit that's refused leaves the cards as they were.
+- Every run ends, at the very step where the machine stops or first repeats a state. Finding that step takes at most five times as many steps.
+- A run that's judged endless has repeated a state exactly, and would never stop. A run that's judged to have stopped did so in that way.
+
+The `run` command:
+- It always comes to an end. It judges the current request's cards on all 500 of that request's racks, and each rack has the requested record in it.
+- It refuses the cards exactly when a label is repeated or missing. Otherwise each jump goes to the card with its label.
+- Cards are judged a solution exactly when they play the requested record on every test rack. The record that the judge wants is the one that the request describes.
+- Your card count, total steps and count of failures are the true ones, and the failure that's shrunk is the first.
+- A shrunken rack is no larger, has the requested record in it, and still makes the cards fail. The run and the wanted record that go with it are its own. It's an endless loop exactly when the rack that it came from was.
+- If the cards loop on any test rack, the report says "endless loop".
+- A best score changes only when `run` finds a solution to that request. It keeps the fewest cards and the fewest steps.
+
+The rest:
+- Every request can be solved: the house's cards play the requested record on any rack that has it.
+- `watch` replays the current cards, and its machine is the true one at every step.
+- An edit that's refused leaves the cards as they were.
+
+## Where the proofs stop
+- They take as given what each card and sensor does, apart from keeping the records.
+- They begin once your line has been read as a command. They end where the numbers and racks are handed over to be put into words, apart from the words for a loop.
+- They don't say which racks a seed deals, or that those are varied.
+- They don't rule out every crash. It's checked at run time, and not proved, that counts of steps fit in 64 bits, that shrinking makes only valid racks, and that edits and printing stay within their lists.
 
 ## What's only tested
-- What each card and sensor does. The proofs about runs take that as given, and it's compared with a separate model.
-- That a loop is always found, and is reported at its first repeat.
+- What each card and sensor does, against a separate model.
+- What `run` prints, against the same model, on generated cards and seeds. That includes never speaking of a loop when there's none.
+- That a seed always deals the same racks. Every request's batch is pinned by a checksum for six seeds, and the house's scores for two.
 - That a shrunken rack is small.
-- That every request can be solved, and that a seed always deals the same racks.
-- The totals of cards, steps and failures, the reading of what you type, the edits and undo, and all that's printed, including `watch`.
+- The reading of what you type, the edits and undo, the exit codes, and all else that's printed, including the rows of `watch`.
