@@ -55,7 +55,7 @@ The `run` command:
 
 The rest:
 - Every request can be solved: the house's cards play the requested record on any rack that has it.
-- `watch` replays the current cards, and its machine is the true one at every step.
+- A replay that `watch` starts is of the current cards, and its machine is the true one at every step.
 - An edit that's refused leaves the cards as they were.
 
 ## Where the proofs stop

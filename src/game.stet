@@ -1,6 +1,6 @@
 // One sitting at the jukebox: takes the player's lines, and answers each.
 import ./batches { deal, sample_rack }
-import ./cards { BadCard, BadLabel, Program, has_good_labels, link }
+import ./cards { BadCard, BadLabel, has_good_labels, link }
 import ./commands { BadCommand, Command, parse_command }
 import ./decks { BadEdit, Deck, Edit }
 import ./house

@@ -1,4 +1,4 @@
-import ./cards { Action, Card, Sensor }
+import ./cards { Action, Card, Program, Sensor }
 import ./commands { Verb }
 import ./helpers { model_run, program_from, program_of }
 import ./records { parse_rack, rack_text }
