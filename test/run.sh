@@ -20,6 +20,11 @@ status=0
 { yes swap | head -n 100000; printf 'undo\nrun\n'; } | "$PROGRAM" > out
 expect_text 'Your 99,999 cards failed on 500 of 500 racks.'
 
+# A very long deck in which every card jumps to the next.
+awk 'BEGIN { for (i = 0; i < 400000; i++) print "c" i ": jump c" i + 1; print "c" i ": play" }' > deck
+{ cat deck; echo watch; } | timeout 30 "$PROGRAM" > out || { echo "the labels took too long"; exit 1; }
+expect_text "That's 40 of 400,001 steps."
+
 # A loop that takes 1.8 million steps to repeat: ten passes of 180,051, which rotate the records.
 {
   printf 'top: '
