@@ -77,8 +77,6 @@ pub fn Card.action_text(self) -> Text {
   }
 }
 
-fn Card.has_label(self, label: Str) -> Bool { @label is some(own) and own == label }
-
 // The action does what the card says, and a jump goes to the card that has its label.
 spec fn is_linked(action: Action<Size>, card: Card, cards: [Card]) -> Bool {
   match card.action {
@@ -114,16 +112,45 @@ pub spec fn has_good_labels(cards: [Card]) -> Bool {
   }
 }
 
-fn link_card(card: Card, cards: [Card]) -> Action<Size> {
-  claim if succeeds { is_linked(result, card, cards) }
+// The map has every label of these cards and no other, each with its card's position.
+spec fn maps_labels(positions: Map<Text, Size>, cards: [Card]) -> Bool {
+  every label: Text {
+    match positions.get(label) {
+      some(at) => at < cards.size and cards[at].label == label
+      none => every card in cards { card.label != label }
+    }
+  }
+}
 
+fn label_positions(cards: [Card]) -> Map<Text, Size> {
+  claim if succeeds { maps_labels(result, cards) }
+  claim succeeds == every i, card in cards {
+    card.label is none or every j in 0..i { cards[j].label != card.label }
+  }
+
+  claim if fails { fails BadLabel.repeated(label) and is_repeated(label, cards) }
+
+  var positions = Map<Text, Size>()
+  for at, card in cards {
+    invariant maps_labels(positions, cards[..at])
+
+    if card.label is some(label) {
+      if positions.has(label) { fail BadLabel.repeated(label) }
+      positions[label] = at
+    }
+  }
+
+  positions
+}
+
+fn link_card(card: Card, positions: Map<Text, Size>) -> Action<Size> {
   match card.action {
     :left => :left
     :right => :right
     :swap => :swap
     :play => :play
     :jump(label, condition) => {
-      target = cards.find_where(other => other.has_label(label)) else fail BadLabel.missing(label)
+      target = positions.get(label) else fail BadLabel.missing(label)
       :jump(target, condition)
     }
   }
@@ -138,19 +165,8 @@ pub fn link(cards: [Card]) -> Program {
     result.size == cards.size and every i, card in cards { is_linked(result[i], card, cards) }
   }
 
-  var program = List<Action<Size>>(), labels = Set<Text>()
-  for at, card in cards {
-    invariant every label: Text {
-      labels.has(label) == any i in 0..at { cards[i].label == label }
-    }
-
-    if card.label is some(label) {
-      if labels.has(label) { fail BadLabel.repeated(label) }
-      labels.add(label)
-    }
-
-    program.push(link_card(card, cards))
-  }
-
+  positions = label_positions(cards)
+  var program = List<Action<Size>>()
+  for card in cards { program.push(link_card(card, positions)) }
   program
 }

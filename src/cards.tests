@@ -4,6 +4,7 @@ expect link(parse_cards("top: right; jump top unless last; jump end if gap;; swa
 expect link(parse_cards("left; a: jump a")) == [:left, :jump(1, :always)]
 expect link(parse_cards("jump away")) fails BadLabel.missing("away")
 expect link(parse_cards("a: left; a: right")) fails BadLabel.repeated("a")
+expect link(parse_cards("jump away; a: left; a: right")) fails BadLabel.repeated("a")
 
 test "a card reads back as it was printed" (has_label: Bool, condition: Condition) {
   action: Action<Text> = each(:left, :right, :swap, :play, :jump("top_2", condition))
