@@ -3,6 +3,7 @@ import ./cards { BadCard }
 expect parse_command("  # a comment") == :nothing
 expect parse_command("Top: SWAP; play # go") == :change(:add(parse_cards("top: swap; play")))
 expect parse_command("clear: play") == :change(:add(parse_cards("clear: play")))
+expect parse_command("more : right") == :change(:add(parse_cards("more: right")))
 expect parse_command(" insert\t2  a: left") == :change(:insert(2, parse_cards("a: left")))
 expect parse_command("replace 1 left; play") == :change(:replace(1, parse_cards("left; play")))
 expect parse_command("move 3 1") == :change(:move(3, 1))
