@@ -1,4 +1,4 @@
-import ./cards { BadCard }
+import ./cards { BadCard, Card, Condition }
 
 expect parse_command("  # a comment") == :nothing
 expect parse_command("Top: SWAP; play # go") == :change(:add(parse_cards("top: swap; play")))
@@ -9,6 +9,18 @@ expect parse_command("replace 1 left; play") == :change(:replace(1, parse_cards(
 expect parse_command("move 3 1") == :change(:move(3, 1))
 expect parse_command("remove 3") == :change(:remove(3))
 expect parse_command("request 6") == :choose(:second_saddest)
+
+test "a labelled card is added, whatever word its label is and however it's spaced" (
+  condition: Condition,
+) {
+  label = each(Verb.all.map(verb => verb.name) + ["top", "swap", "jump", "if", "last"])
+  space = each("", " ", " \t ")
+  card = Card { label, action: :jump(label, condition) }
+  line = [label, ":", card.action_text()].join(space)
+  expect parse_command("{space}{line}") == :change(:add([card]))
+  expect parse_command("insert 1 {line}") == :change(:insert(1, [card]))
+  expect parse_command("replace 1 {line}") == :change(:replace(1, [card]))
+}
 
 test "a bad command is refused" {
   expect parse_command(
