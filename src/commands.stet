@@ -61,6 +61,9 @@ pub fn parse_command(line: Str) -> Command {
   text = line.cut('#').0.lower_ascii()
   if text.is_blank() { return :nothing }
   (word, rest) = first_word(text)
+
+  // A word before a colon is a label, even if it's also a verb.
+  if rest.starts_with(":") { return :change(:add(parse_cards(text))) }
   verb = Verb.from_name(word) else return :change(:add(parse_cards(text)))
   (second, tail) = first_word(rest)
   match verb {
