@@ -44,6 +44,9 @@ test "a mistake is explained, and changes nothing" {
   expect game == before
 }
 
+expect answer_to(["my-loop: swap"])
+  == "\"my-loop\" can't be a label. Begin with a to z, and go on with a to z, 0 to 9 or _."
+
 expect answer_to(["undo"]) == "There's nothing to undo."
 
 test "help lists every command and sensor" {
