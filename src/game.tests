@@ -47,6 +47,21 @@ test "a mistake is explained, and changes nothing" {
 expect answer_to(["my-loop: swap"])
   == "\"my-loop\" can't be a label. Begin with a to z, and go on with a to z, 0 to 9 or _."
 
+test "a label is refused exactly when it goes against the advice that comes with the refusal" {
+  advice = "Begin with a to z, and go on with a to z, 0 to 9 or _."
+  character = Char(u8(each(33..=255)))
+
+  // These end a label, so they can't be in one.
+  if character is '#' | ':' | ';' { return }
+
+  is_letter = character is 'a'..='z' | 'A'..='Z'
+  (label, follows_advice) =
+    each(("{character}a", is_letter), ("a{character}", is_letter or character is '0'..='9' | '_'))
+
+  answer = answer_to([each("{label}: swap", "jump {label}")])
+  expect if follows_advice { answer.starts_with("  1  ") } else { answer.ends_with(advice) }
+}
+
 expect answer_to(["undo"]) == "There's nothing to undo."
 
 test "help lists every command and sensor" {
