@@ -21,7 +21,8 @@
 - The seed is 1959 unless `--seed` gives another. Each request has its own racks, which are the same on every `run`, and may include the same rack twice. If 100 draws in a row lacked the requested record, the rack dealt would be 2 3w 5 1w 4, but that's too unlikely to happen for any seed.
 - Shrinking starts from the first rack that failed. It leaves out records, turns waltzes into plain songs and lowers the numbers, but keeps the order. An endless loop stays one, and a run that stopped still stops, though maybe in a different way. The report describes the result's failure.
 - If the first rack that failed isn't an endless loop and a later one is, `run` also names the first such rack, as it was dealt.
-- A missing or repeated label is allowed while editing, and is refused by `run` and `watch`. A label moves with its card, and goes when its card is removed or replaced.
+- A label begins with a letter from a to z, and goes on with those, digits or `_`. It may be a command's name.
+- A missing or repeated label is allowed while editing, and is refused by `run` and `watch`, which name a repeated one first. A label moves with its card, and goes when its card is removed or replaced.
 - Capitals and small letters are the same, and `#` begins a comment. A line with any mistake in it changes nothing.
 - Requests can be taken in any order. Each keeps its own cards, undo history and best score, in which the fewest cards and the fewest steps may come from different solutions.
 - The house's scores are good but not the best possible.

@@ -24,7 +24,7 @@ test "each request keeps its own cards" {
 test "a mistake is explained, and changes nothing" {
   (line, expected) = each(
     ("left; dance", "The jukebox doesn't know \"dance\". `help` lists what it knows."),
-    ("jump 2", "\"2\" can't be a label. Use one word that begins with a letter."),
+    ("jump 2", "\"2\" can't be a label. Begin with a to z, and go on with a to z, 0 to 9 or _."),
     ("top:", "A card is missing there. `help` lists the cards."),
     (
       "jump a if blue",

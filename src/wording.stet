@@ -65,7 +65,8 @@ pub fn bad_card(problem: BadCard) -> Text {
   match problem {
     :no_card => "A card is missing there. `help` lists the cards."
     :not_a_card(text) => "The jukebox doesn't know {quoted(text)}. `help` lists what it knows."
-    :not_a_label(word) => "{quoted(word)} can't be a label. Use one word that begins with a letter."
+    :not_a_label(word) =>
+      "{quoted(word)} can't be a label. Begin with a to z, and go on with a to z, 0 to 9 or _."
     :not_a_sensor(word) => {
       names = Sensor.all.map(sensor => sensor.name).join(", ")
       "The arm can't sense {quoted(word)}. Its sensors are: {names}."
