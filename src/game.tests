@@ -25,6 +25,7 @@ test "a mistake is explained, and changes nothing" {
   (line, expected) = each(
     ("left; dance", "The jukebox doesn't know \"dance\". `help` lists what it knows."),
     ("jump 2", "\"2\" can't be a label. Begin with a to z, and go on with a to z, 0 to 9 or _."),
+    ("swap; play; run", "`run` is a command and not a card, so it needs a line to itself."),
     ("top:", "A card is missing there. `help` lists the cards."),
     (
       "jump a if blue",
