@@ -63,6 +63,14 @@ test "a label is refused exactly when it goes against the advice that comes with
   expect if follows_advice { answer.starts_with("  1  ") } else { answer.ends_with(advice) }
 }
 
+test "any command that stands where a card should is named as a command" {
+  verb = each(Verb.all)
+  command = each(verb.name, verb.usage)
+  line = each("swap; {command}", "top: {command}; play", "insert 1 {command}", "{verb.name}; swap")
+  expect answer_to([line])
+    == "`{verb.name}` is a command and not a card, so it needs a line to itself."
+}
+
 expect answer_to(["undo"]) == "There's nothing to undo."
 
 test "help lists every command and sensor" {
