@@ -61,10 +61,18 @@ pub fn card_list(cards: [Card], from: Size = 0) -> Text {
 
 fn quoted(typed: Str) -> Text { "\"{printf.replace_control_chars(typed)}\"" }
 
+fn unknown_card(text: Str) -> Text {
+  if text.words().first() is some(word) and Verb.from_name(word) is some(verb) {
+    return "`{verb.name}` is a command and not a card, so it needs a line to itself."
+  }
+
+  "The jukebox doesn't know {quoted(text)}. `help` lists what it knows."
+}
+
 pub fn bad_card(problem: BadCard) -> Text {
   match problem {
     :no_card => "A card is missing there. `help` lists the cards."
-    :not_a_card(text) => "The jukebox doesn't know {quoted(text)}. `help` lists what it knows."
+    :not_a_card(text) => unknown_card(text)
     :not_a_label(word) =>
       "{quoted(word)} can't be a label. Begin with a to z, and go on with a to z, 0 to 9 or _."
     :not_a_sensor(word) => {
