@@ -4,6 +4,9 @@
 - Does "the saddest one after a waltz" mean anywhere after a waltz, or in the very next slot? They make different puzzles, so the game has a request for each.
 - The spec doesn't say what happens when two records are equally sad. Here no rack has two such records, so a request never has two answers.
 - The spec doesn't ask for saved games, so nothing is kept after the program ends.
+- Should `run` stop at the first endless loop? It works out every rack, to give an exact count of failures, and can't be interrupted without ending the game and losing its cards. Cards that are searched out to shuffle a rack for millions of steps take 30 seconds (these ten) or 90 (twenty), and more cards could take longer. Stopping early would cut that to one rack's work, but the count would become "at least".
+  `a: jump c unless first; b: jump e if sadder; c: left; d: jump a if sadder; e: swap; jump g unless sadder; g: jump d if last; right; swap; jump b unless first`
+- Should `watch` say on its first page that a run is an endless loop? It keeps the ending for the last page, and until then says only "That's 40 of 510 steps", so a long loop looks like a long run that stops.
 
 ## Rules that must always hold
 1. The arm never copies or loses a record.
@@ -27,4 +30,4 @@
 - Requests can be taken in any order. Each keeps its own cards, undo history and best score, in which the fewest cards and the fewest steps may come from different solutions.
 - The house's scores are good but not the best possible.
 - `watch` shows 40 steps at a time, and refuses a rack that doesn't have the requested record. Changing the cards or the request ends the replay.
-- The exit code is 0 after `quit` or the end of input, whether or not anything was solved, and 2 for a bad option or input that can't be read.
+- The exit code is 0 after `quit` or the end of input, whether or not anything was solved, 2 for a bad option or input that can't be read, 101 if the output can't be written, and 141 if its pipe is closed.

@@ -61,6 +61,7 @@ The rest:
 ## Where the proofs stop
 - They take as given what each card and sensor does, apart from keeping the records.
 - They begin once your line has been read as a command. They end where the numbers and racks are handed over to be put into words, apart from the words for a loop.
+- They say that every run ends, but not that it ends soon. Ten cards that are chosen to shuffle a rack for as long as they can will keep `run` busy for half a minute.
 - They don't say which racks a seed deals, or that those are varied.
 - They don't rule out every crash. It's checked at run time, and not proved, that counts of steps fit in 64 bits, that shrinking makes only valid racks, and that edits and printing stay within their lists.
 
@@ -68,5 +69,8 @@ The rest:
 - What each card and sensor does, against a separate model.
 - What `run` prints, against the same model, on generated cards and seeds. That includes never speaking of a loop when there's none.
 - That a seed always deals the same racks. Every request's batch is pinned by a checksum for six seeds, and the house's scores for two.
-- That a shrunken rack is small.
+- That a shrunken rack is small, and that it's the one that `watch` then shows.
+- That `request` goes to the request that you name, and that each request keeps its own cards.
+- That the house's score beside yours is for the same racks, and that `requests` lists your true best scores.
+- That reading, editing and checking the labels of a long deck is quick.
 - The reading of what you type, the edits and undo, the exit codes, and all else that's printed, including the rows of `watch`.
