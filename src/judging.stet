@@ -89,8 +89,10 @@ pub fn judge(request: Request, program: [Action<Size>], racks: [Rack]) -> Verdic
   for at, rack in racks {
     invariant (first_failure is none) == every i in 0..at { fills(request, program, racks[i]) }
 
-    // The totals cover just the racks so far.
+    // The total covers just the racks so far.
     invariant total_steps == steps_over(program, racks[..at])
+
+    // So does the count of failures.
     invariant count == racks[..at].count(other => misses(request, program, other))
     invariant if first_failure is some(first) {
       is_true_failure(first, request, program)
