@@ -1,12 +1,8 @@
 # Notes
 
 ## Open questions
-- Does "the saddest one after a waltz" mean anywhere after a waltz, or in the very next slot? They make different puzzles, so the game has a request for each.
-- The spec doesn't say what happens when two records are equally sad. Here no rack has two such records, so a request never has two answers.
-- The spec doesn't ask for saved games, so nothing is kept after the program ends.
-- Should `run` stop at the first endless loop? It works out every rack, to give an exact count of failures, and can't be interrupted without ending the game and losing its cards. Cards that are searched out to shuffle a rack for millions of steps take 30 seconds (these ten) or 90 (twenty), and more cards could take longer. Stopping early would cut that to one rack's work, but the count would become "at least".
-  `a: jump c unless first; b: jump e if sadder; c: left; d: jump a if sadder; e: swap; jump g unless sadder; g: jump d if last; right; swap; jump b unless first`
-- Should `watch` say on its first page that a run is an endless loop? It keeps the ending for the last page, and until then says only "That's 40 of 510 steps", so a long loop looks like a long run that stops.
+- Is a save file with only blank lines and comments "empty"? Here one with nothing but white space starts a new game. One with comments is refused for its missing seed, since a new game would erase them.
+- What should become of an edit that's made to the save file while a sitting has it open? Here the sitting's next change overwrites it. A sitting marks the file itself as in use, and keeps no lock file beside it. So if an editor replaces the file, or it's deleted, a second sitting can open it until the first one next saves. The first can't save for as long as the second goes on.
 
 ## Rules that must always hold
 1. The arm never copies or loses a record.
@@ -15,19 +11,29 @@
 4. If the machine comes back to exactly the same state, I'm told that it's an endless loop. I'm never told so about cards that would have stopped.
 5. The card count and the steps that I'm shown are the true ones, and the same seed gives the same racks.
 6. Every request can be solved.
+7. When I come back, my request, cards, kept solutions and best scores are exactly as I left them.
+8. However the save file was edited, a request counts as solved only by cards that solve it on this game's racks, and recalled cards earn the best score that's listed.
+9. Whenever the game is killed, the save file still opens, with every change that I saw answered without a warning.
 
 ## Other rules
 - A request is about the rack as it stood before the arm moved.
+- "The saddest one after a waltz" has a request for each reading: anywhere after, and in the very next slot. No rack has two equally sad records.
 - `sadder` is on for any record when the hand is empty, and is never on at a gap.
 - Every card that's worked is one step, even a jump that isn't taken. Reaching for a card after the last is a step too, and fails. A label isn't a card.
 - A state is the next card, the arm's slot, the hand and every slot's contents. There's no limit on steps or cards.
-- The seed is 1959 unless `--seed` gives another. Each request has its own racks, which are the same on every `run`, and may include the same rack twice. If 100 draws in a row lacked the requested record, the rack dealt would be 2 3w 5 1w 4, but that's too unlikely to happen for any seed.
+- The seed is 1959 unless `--seed` or the saved game gives another. Each request has its own racks, which are the same on every `run`, and may include the same rack twice. If 100 draws in a row lacked the requested record, the rack dealt would be 2 3w 5 1w 4, but that's too unlikely to happen for any seed.
+- `run` works out every rack for an exact count, however long that takes.
 - Shrinking starts from the first rack that failed. It leaves out records, turns waltzes into plain songs and lowers the numbers, but keeps the order. An endless loop stays one, and a run that stopped still stops, though maybe in a different way. The report describes the result's failure.
 - If the first rack that failed isn't an endless loop and a later one is, `run` also names the first such rack, as it was dealt.
 - A label begins with a letter from a to z, and goes on with those, digits or `_`. It may be a command's name.
 - A missing or repeated label is allowed while editing, and is refused by `run` and `watch`, which name a repeated one first. A label moves with its card, and goes when its card is removed or replaced.
 - Capitals and small letters are the same, and `#` begins a comment. A line with any mistake in it changes nothing.
-- Requests can be taken in any order. Each keeps its own cards, undo history and best score, in which the fewest cards and the fewest steps may come from different solutions.
+- Requests can be taken in any order. Each keeps its own cards, undo history and two solutions. The shortest has the fewest cards, and then the fewest steps. The fastest has the fewest steps, and then the fewest cards. A full tie keeps the earlier one. The best score is the shortest's cards and the fastest's steps.
+- `recall` is an edit like `replace`, so `undo` passes over one that changed nothing.
 - The house's scores are good but not the best possible.
-- `watch` shows 40 steps at a time, and refuses a rack that doesn't have the requested record. Changing the cards or the request ends the replay.
-- The exit code is 0 after `quit` or the end of input, whether or not anything was solved, 2 for a bad option or input that can't be read, 101 if the output can't be written, and 141 if its pipe is closed.
+- `watch` shows 40 steps at a time, gives the ending on its last page, and refuses a rack that doesn't have the requested record. Changing the cards or the request ends the replay.
+- Without `--save`, no file is touched. With it, a missing or empty file is written at once, and every change is saved before its answer is printed. A resumed file is left as it was typed until something changes. If the file is a link, the game is kept where it leads.
+- The save file has the seed, the current request, and then each request's cards, shortest solution and, if that differs, its fastest. Lines after the first two are read in any order, and each `solution` is judged afresh. Scores, undo history and `watch`'s rack aren't saved.
+- If saving fails, that answer ends with "Couldn't save your game.", and so does each later one until a save works. A blank line has no answer, and tries nothing. A game that's unsaved when it ends tries once more, and says why on standard error if that fails too.
+- A save file is refused, and left as it was, if it can't be read or created, isn't a regular file, is in use by a sitting that's still alive, has another seed than `--seed`, or has a bad line. The first bad line is named, and a missing one is numbered as the line after the last. A file that can be read but not written is played, with the warning.
+- The exit code is 0 after `quit` or the end of input, whether or not anything was solved, 2 for a bad option, input that can't be read, a refused save file or a game that ends unsaved, 101 if the output can't be written, and 141 if its pipe is closed.
