@@ -12,10 +12,11 @@ import ./replays { Replay }
 import ./reports { Score }
 import ./requests { Request }
 import ./shrinking { shrink }
+import ./solutions { Kept, Solution }
 import ./wording
 
 // The player's work on one request. `example` is the rack that they last failed on or watched.
-type Puzzle { deck: Deck, best: Score? = none, example: Rack? = none }
+type Puzzle { deck: Deck, kept: Kept? = none, example: Rack? = none }
 
 pub type Game {
   seed: Int,
@@ -32,7 +33,11 @@ pub fn Game.new(seed: Int) -> Game {
 
 fn Game.puzzle(self) -> edit Puzzle { @puzzles[Int(@request)] }
 
-fn Game.best(self, request: Request) -> Score? { @puzzles[Int(request)].best }
+fn Game.best(self, request: Request) -> Score? { @puzzles[Int(request)].kept?.best() }
+
+fn Puzzle.keep(edit self, found: Solution) {
+  if edit @kept is some(kept) { kept.offer(found) } else { @kept = Kept.new(found) }
+}
 
 pub fn Game.opening(self) -> Text { "{wording.welcome}\n\n{wording.request_card(@request)}" }
 
@@ -154,8 +159,9 @@ fn Game.run(edit self) -> Text {
       reports.failure(program.size, failures, smallest)
     }
     :solved(steps) => {
-      score = Score { cards: program.size, steps }
-      @puzzle().best = score.best_with(@best(request) else score)
+      found = Solution { cards: @puzzle().deck.cards, steps }
+      @puzzle().keep(found)
+      score = found.score()
       unsolved = Request.all.first_where(other => @best(other) is none)
       "{reports.success(score, house.score(request, racks))}\n{reports.whats_next(unsolved)}"
     }
