@@ -3,29 +3,32 @@ import ./cards { parse_cards }
 import ./decks { Edit }
 import ./records { Rack, parse_rack }
 import ./requests { Request }
+import ./solutions { Measure }
 
-pub table Verb | usage: Str       | purpose: Str {
-  run          | "run"            | "try your cards on all the test racks"
-  watch        | "watch [RACK]"   | "see each step on the last example, or on a rack such as 3 1w 2"
-  more         | "more"           | "see the next page of steps"
-  cards        | "cards"          | "show your cards"
-  insert       | "insert N CARD"  | "put a card before card N"
-  replace      | "replace N CARD" | "put a card in place of card N"
-  move         | "move N M"       | "make card N card M"
-  remove       | "remove N"       | "take card N away"
-  clear        | "clear"          | "take all the cards away"
-  undo         | "undo"           | "take back the last change"
-  requests     | "requests"       | "list the requests"
-  request      | "request N"      | "work on request N"
-  hint         | "hint"           | "ask the bartender"
-  help         | "help"           | "show this"
-  quit         | "quit"           | "go home"
+pub table Verb | usage: Str                | purpose: Str {
+  run          | "run"                     | "try your cards on all the test racks"
+  watch        | "watch [RACK]"            | "see each step on the last example, or on a rack such as 3 1w 2"
+  more         | "more"                    | "see the next page of steps"
+  cards        | "cards"                   | "show your cards"
+  insert       | "insert N CARD"           | "put a card before card N"
+  replace      | "replace N CARD"          | "put a card in place of card N"
+  move         | "move N M"                | "make card N card M"
+  remove       | "remove N"                | "take card N away"
+  clear        | "clear"                   | "take all the cards away"
+  undo         | "undo"                    | "take back the last change"
+  recall       | "recall shortest|fastest" | "bring back one of your best solutions"
+  requests     | "requests"                | "list the requests"
+  request      | "request N"               | "work on request N"
+  hint         | "hint"                    | "ask the bartender"
+  help         | "help"                    | "show this"
+  quit         | "quit"                    | "go home"
 }
 
 pub type Command =
   | nothing
   | change(Edit)
   | undo
+  | recall(Measure)
   | run
   | watch(Rack?)
   | more
@@ -77,6 +80,7 @@ pub fn parse_command(line: Str) -> Command {
     :remove => :change(:remove(number_for(verb, rest)))
     :clear => alone(verb, rest, :change(:clear))
     :undo => alone(verb, rest, :undo)
+    :recall => :recall(Measure.from_name(rest) else fail BadCommand.wrong_usage(verb))
     :requests => alone(verb, rest, :show_requests)
     :request => :choose(request_numbered(number_for(verb, rest)))
     :hint => alone(verb, rest, :hint)

@@ -8,6 +8,7 @@ expect parse_command(" insert\t2  a: left") == :change(:insert(2, parse_cards("a
 expect parse_command("replace 1 left; play") == :change(:replace(1, parse_cards("left; play")))
 expect parse_command("move 3 1") == :change(:move(3, 1))
 expect parse_command("remove 3") == :change(:remove(3))
+expect parse_command("RECALL  Fastest # please") == :recall(:fastest)
 expect parse_command("request 6") == :choose(:second_saddest)
 
 test "a labelled card is added, whatever word its label is and however it's spaced" (
@@ -26,6 +27,9 @@ test "a bad command is refused" {
   expect parse_command(
     each("move", "move 1", "move 1 2 3", "move a 1")
   ) fails BadCommand.wrong_usage(:move)
+  expect parse_command(
+    each("recall", "recall best", "recall shortest fastest")
+  ) fails BadCommand.wrong_usage(:recall)
   expect parse_command("clear 2") fails BadCommand.wrong_usage(:clear)
   expect parse_command("insert left") fails BadCommand.wrong_usage(:insert)
   expect parse_command("insert 1") fails BadCard.no_card

@@ -9,6 +9,7 @@ pub type Edit =
   | move(from: Int, to: Int)
   | remove(Int)
   | clear
+  | replace_all(List<Card>)
 
 pub type BadEdit = no_such_card(Int) | nothing_to_undo
 
@@ -45,6 +46,7 @@ fn splice_for(change: Edit, cards: [Card]) -> Splice {
     }
     :remove(number) => Splice { at: position(number, cards.size), count: 1, cards: [] }
     :clear => Splice { at: 0, count: cards.size, cards: [] }
+    :replace_all(added) => Splice { at: 0, count: cards.size, cards: added }
   }
 }
 

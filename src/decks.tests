@@ -24,6 +24,7 @@ test "each edit works, and can be undone" {
   expect_edit(:move(4, 2), "left; play; right; swap")
   expect_edit(:remove(3), "left; right; play")
   expect_edit(:clear, "")
+  expect_edit(:replace_all(added), "jump a; jump b")
 }
 
 test "a card that isn't there can't be edited" {

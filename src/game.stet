@@ -12,7 +12,7 @@ import ./replays { Replay }
 import ./reports { Score }
 import ./requests { Request }
 import ./shrinking { shrink }
-import ./solutions { Kept, Solution }
+import ./solutions { Kept, Measure, Solution }
 import ./wording
 
 // The player's work on one request. `example` is the rack that they last failed on or watched.
@@ -75,6 +75,7 @@ fn Game.obey(edit self, command: Command) -> Text? {
       @replay = none
       @card_list()
     }
+    :recall(measure) => @recall(measure)
     :run => @run()
     :watch(rack) => @watch(rack else @puzzle().example else sample_rack())
     :more => @next_page()
@@ -104,6 +105,11 @@ fn Game.change_cards(edit self, change: Edit) -> Text {
   deck.apply(change)
   @replay = none
   wording.card_list(@puzzle().deck.cards, show_from)
+}
+
+fn Game.recall(edit self, measure: Measure) -> Text {
+  kept = @puzzle().kept else return "You haven't solved this request yet."
+  @change_cards(:replace_all(kept.by(measure).cards))
 }
 
 fn Game.run(edit self) -> Text {

@@ -34,6 +34,9 @@ test "a mistake is explained, and changes nothing" {
     ("move 1", "Type `move N M` to make card N card M."),
     ("watch 1 x", "\"x\" isn't a record. Write 1 to 9, with a w after it for a waltz."),
     ("watch 1 1w", "No two records in a rack can be equally sad."),
+    ("recall shortest", "You haven't solved this request yet."),
+    ("recall", "Type `recall shortest|fastest` to bring back one of your best solutions."),
+    ("recall best", "Type `recall shortest|fastest` to bring back one of your best solutions."),
     ("move 1 2", "There's no card 2."),
     ("request 9", "There's no request 9. They go from 1 to 8."),
   )
@@ -79,6 +82,7 @@ test "help lists every command and sensor" {
     verb => line_after(verb.usage, help) is not none and help.contains(verb.purpose)
   )
   expect Sensor.all.all(sensor => help.contains(sensor.meaning))
+  expect help.lines().all(line => line.size <= 80)
 }
 
 expect answer_to(["request 8", "hint"]).contains("a gap is a bookmark")
@@ -103,6 +107,41 @@ test "the list of requests keeps the best score, and only a solution's" {
   list = answer_to([walk, "run", "insert 1 swap; swap", "run", "clear", "run", "requests"])
   expect list.lines()[1].trim() == "* solved. Best: 5 cards, {steps} steps"
   expect list.count("solved") == 1
+}
+
+const look = "jump look; on: right; look: jump on unless last; swap; play"
+
+const unrolled =
+  "jump done if last; on: right; jump done if last; right; jump on unless last; done: swap; play"
+
+test "recall brings back the best solutions, with their labels, and undo takes it back" {
+  var game = Game.new(1959)
+  for line in [walk, "run", "clear", unrolled, "run"] { _ = game.answer(line) }
+  expect game.answer("recall shortest") == answer_to([walk])
+
+  // `look` is as short as `walk` and takes fewer steps. The last cards tie with it.
+  tie = "jump b; a: right; b: jump a unless last; swap; play"
+  for line in ["clear", look, "run", "clear", tie, "run"] { _ = game.answer(line) }
+  expect game.answer("RECALL Shortest") == answer_to([look])
+  expect game.answer("recall fastest") == answer_to([unrolled])
+  expect game.answer("undo") == answer_to([look])
+  expect game.answer("undo") == answer_to([tie])
+
+  _ = game.answer("request 2")
+  expect game.answer("recall fastest") == "You haven't solved this request yet."
+  expect game.answer("recall : swap") == "  1  recall: swap"
+}
+
+test "recall ends a replay, as any edit does" {
+  lines: List<Str> = [
+    walk,
+    "run",
+    "insert 1 {"swap;".repeat(50)}",
+    "watch",
+    "recall fastest",
+    "more",
+  ]
+  expect answer_to(lines).starts_with("There's no more to see.")
 }
 
 test "a failure is counted, and shown on a shrunken rack" {

@@ -26,4 +26,11 @@ pub fn Kept.offer(edit self, found: Solution) {
   if found.beats(@fastest, :fastest) { @fastest = found }
 }
 
+pub fn Kept.by(self, measure: Measure) -> read Solution {
+  match measure {
+    :shortest => @shortest
+    :fastest => @fastest
+  }
+}
+
 pub fn Kept.best(self) -> Score { @shortest.score().best_with(@fastest.score()) }

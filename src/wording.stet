@@ -37,10 +37,12 @@ pub fn indented_table(rows: [List<Text>], alignments: [unicode.Align] = []) -> T
 }
 
 pub fn help() -> Text {
-  var sensors = List<List<Text>>(), verbs = List<List<Text>>()
+  var sensors = List<List<Text>>()
   for sensor in Sensor.all { sensors.push([sensor.name, sensor.meaning]) }
-  for verb in Verb.all { verbs.push([verb.usage, verb.purpose]) }
-  "{card_help}\n\nSensors\n{indented_table(sensors)}\n\nCommands\n{indented_table(verbs)}"
+
+  // A column that was wide enough for `recall` would push other lines past 80 characters.
+  verbs = Verb.all.map(verb => "  {verb.usage.pad_end(14)}  {verb.purpose}").join("\n")
+  "{card_help}\n\nSensors\n{indented_table(sensors)}\n\nCommands\n{verbs}"
 }
 
 pub fn request_card(request: Request) -> Text {
