@@ -77,6 +77,13 @@ pub fn Card.action_text(self) -> Text {
   }
 }
 
+fn card_text(card: Card) -> Text {
+  if card.label is some(label) { "{label}: {card.action_text()}" } else { card.action_text() }
+}
+
+// Writes the cards on one line, as `parse_cards` reads them.
+pub fn cards_text(cards: [Card]) -> Text { cards.map(card_text).join("; ") }
+
 // The action does what the card says, and a jump goes to the card that has its label.
 spec fn is_linked(action: Action<Size>, card: Card, cards: [Card]) -> Bool {
   match card.action {

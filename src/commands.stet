@@ -41,7 +41,10 @@ pub type Command =
 
 pub type BadCommand = wrong_usage(Verb) | no_such_request(Int)
 
-fn first_word(text: Str) -> (Str, Str) {
+// Capitals and small letters are the same, and a # begins a comment.
+pub fn plain_text(line: Str) -> Text { line.cut('#').0.lower_ascii() }
+
+pub fn first_word(text: Str) -> (Str, Str) {
   trimmed = text.trim()
   word = trimmed.words().first() else ""
   (word, trimmed[word.size..].trim())
@@ -54,14 +57,14 @@ fn alone(verb: Verb, rest: Str, take command: Command) -> Command {
   command
 }
 
-fn request_numbered(number: Int) -> Request {
+pub fn request_numbered(number: Int) -> Request {
   found = Request.all.first_where(request => request.number() == number)
   found else fail BadCommand.no_such_request(number)
 }
 
-// A line that doesn't begin with a verb holds cards to add. A # begins a comment.
+// A line that doesn't begin with a verb holds cards to add.
 pub fn parse_command(line: Str) -> Command {
-  text = line.cut('#').0.lower_ascii()
+  text = plain_text(line)
   if text.is_blank() { return :nothing }
   (word, rest) = first_word(text)
 

@@ -19,7 +19,7 @@ type Splice { at: Size, count: Size, cards: List<Card> }
 // Only the changes are kept for undo. A copy for each would take gigabytes for a long piped deck.
 pub type Deck { pub readonly cards: List<Card>, undo_steps: List<Splice> }
 
-pub fn Deck.new() -> Deck { Deck { cards: [], undo_steps: [] } }
+pub fn Deck.new(take cards: List<Card> = []) -> Deck { Deck { cards, undo_steps: [] } }
 
 fn position(number: Int, count: Size) -> Size {
   if not (1 <= number <= count) { fail BadEdit.no_such_card(number) }

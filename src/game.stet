@@ -1,6 +1,6 @@
 // One sitting at the jukebox: takes the player's lines, and answers each.
 import ./batches { deal, sample_rack }
-import ./cards { BadCard, BadLabel, has_good_labels, link }
+import ./cards { BadCard, BadLabel, Card, has_good_labels, link }
 import ./commands { BadCommand, Command, parse_command }
 import ./decks { BadEdit, Deck, Edit }
 import ./house
@@ -19,24 +19,41 @@ import ./wording
 type Puzzle { deck: Deck, kept: Kept? = none, example: Rack? = none }
 
 pub type Game {
-  seed: Int,
-  request: Request = :last_record,
+  pub readonly seed: Int,
+  pub readonly request: Request,
   puzzles: List<Puzzle>,
   replay: Replay? = none,  // It's dropped when the cards or the request change.
   pub readonly is_over: Bool = false,
 }
   claim @puzzles.size == Request.all.size
 
-pub fn Game.new(seed: Int) -> Game {
-  Game { seed, puzzles: Request.all.map(_ => Puzzle { deck: Deck.new() }) }
+pub fn Game.new(seed: Int, request: Request = :last_record) -> Game {
+  Game { seed, request, puzzles: Request.all.map(_ => Puzzle { deck: Deck.new() }) }
 }
 
 fn Game.puzzle(self) -> edit Puzzle { @puzzles[Int(@request)] }
 
-fn Game.best(self, request: Request) -> Score? { @puzzles[Int(request)].kept?.best() }
+pub fn Game.cards(self, request: Request) -> [Card] { @puzzles[Int(request)].deck.cards }
+
+pub fn Game.kept(self, request: Request) -> read Kept? { @puzzles[Int(request)].kept }
+
+fn Game.best(self, request: Request) -> Score? { @kept(request)?.best() }
 
 fn Puzzle.keep(edit self, found: Solution) {
   if edit @kept is some(kept) { kept.offer(found) } else { @kept = Kept.new(found) }
+}
+
+// Gives a request its saved cards, with nothing to undo.
+pub fn Game.restore_cards(edit self, request: Request, take cards: List<Card>) {
+  @puzzles[Int(request)].deck = Deck.new(cards)
+}
+
+// Judges a saved solution as `run` would, and returns whether it passed.
+pub fn Game.restore_solution(edit self, request: Request, take cards: List<Card>) -> Bool {
+  program = link(cards) catch _ { return false }
+  :solved(steps) = judge(request, program, deal(request, @seed)) else return false
+  @puzzles[Int(request)].keep(Solution { cards, steps })
+  true
 }
 
 pub fn Game.opening(self) -> Text { "{wording.welcome}\n\n{wording.request_card(@request)}" }

@@ -1,6 +1,6 @@
 import ./cards { Action, Card, Program, Sensor }
 import ./commands { Verb }
-import ./helpers { model_run, program_from, program_of }
+import ./helpers { look, model_run, program_from, program_of, unrolled, walk }
 import ./records { parse_rack, rack_text }
 
 // Returns the answer to the last line.
@@ -89,8 +89,6 @@ expect answer_to(["request 8", "hint"]).contains("a gap is a bookmark")
 
 expect not answer_to(["\u{1b}[2J"]).contains("\u{1b}")
 
-const walk = "top: jump done if last; right; jump top; done: swap; play"
-
 test "a solution's cards and steps are reported beside the house's" {
   // `walk` takes three steps for each record. The house takes two, and two more for each rack.
   records = deal(:last_record, 1959).sum(rack => rack.size)
@@ -109,17 +107,12 @@ test "the list of requests keeps the best score, and only a solution's" {
   expect list.count("solved") == 1
 }
 
-const look = "jump look; on: right; look: jump on unless last; swap; play"
-
-const unrolled =
-  "jump done if last; on: right; jump done if last; right; jump on unless last; done: swap; play"
-
 test "recall brings back the best solutions, with their labels, and undo takes it back" {
   var game = Game.new(1959)
   for line in [walk, "run", "clear", unrolled, "run"] { _ = game.answer(line) }
   expect game.answer("recall shortest") == answer_to([walk])
 
-  // `look` is as short as `walk` and takes fewer steps. The last cards tie with it.
+  // These are `look` with other labels.
   tie = "jump b; a: right; b: jump a unless last; swap; play"
   for line in ["clear", look, "run", "clear", tie, "run"] { _ = game.answer(line) }
   expect game.answer("RECALL Shortest") == answer_to([look])

@@ -3,6 +3,14 @@ import ./cards { Action, Program, link, parse_cards }
 import ./records { Rack, Record }
 import ./runs { Run }
 
+// Three solutions to the first request. `look` is as short as `walk` and takes fewer steps, and
+// `unrolled` is the longest and the fastest.
+pub const walk = "top: jump done if last; right; jump top; done: swap; play"
+pub const look = "jump look; on: right; look: jump on unless last; swap; play"
+
+pub const unrolled =
+  "jump done if last; on: right; jump done if last; right; jump on unless last; done: swap; play"
+
 // Leaves out each record that's as sad as an earlier one.
 pub fn rack_from(first: Record, others: [Record]) -> Rack {
   var rack: List<Record> = [first]

@@ -1,0 +1,89 @@
+// A saved game as text, which the player may edit. So reading one trusts none of it.
+import ./cards { Card, cards_text, parse_cards }
+import ./commands { first_word, plain_text, request_numbered }
+import ./game { Game }
+import ./requests { Request }
+
+pub table Flaw    | message: LogLine {
+  no_seed         | "expected the seed, as in `seed 1959`"
+  no_request      | "expected the current request, as in `request 1`"
+  unreadable      | "expected a request's number, then `cards` or `solution`, and then some cards"
+  no_such_request | "there's no such request"
+  bad_card        | "one of the cards can't be read"
+  second_cards    | "that request already has a `cards` line"
+  not_a_solution  | "those cards don't solve that request"
+}
+
+pub type BadSave = other_seed(saved: Int) | bad_line(number: Int, flaw: Flaw)
+
+pub fn save_text(game: Game) -> Text {
+  var text = "seed {game.seed}\nrequest {game.request.number()}\n"
+  for request in Request.all {
+    number = request.number()
+    cards = game.cards(request)
+    if not cards.is_empty() { text.add("{number} cards {cards_text(cards)}\n") }
+    if game.kept(request) is some(kept) {
+      text.add("{number} solution {cards_text(kept.shortest.cards)}\n")
+      if kept.fastest != kept.shortest {
+        text.add("{number} solution {cards_text(kept.fastest.cards)}\n")
+      }
+    }
+  }
+
+  text
+}
+
+// A line that says something, in small letters and without its comment. Numbers count from 1.
+type Line { number: Int, text: Text }
+
+fn Line.refusal(self, flaw: Flaw) -> BadSave { :bad_line(@number, flaw) }
+
+fn Line.number_after(self, name: Str) -> Int? {
+  (word, rest) = first_word(@text)
+  if word == name { rest.to_int() } else { none }
+}
+
+fn Line.request(self, number: Int) -> Request {
+  request_numbered(number) catch _ { fail @refusal(:no_such_request) }
+}
+
+fn Line.cards(self, text: Str) -> List<Card> {
+  parse_cards(text) catch _ { fail @refusal(:bad_card) }
+}
+
+// Reads a `cards` or `solution` line.
+fn Line.restore(self, edit game: Game) {
+  (word, rest) = first_word(@text)
+  request = @request(word.to_int() else fail @refusal(:unreadable))
+  (kind, listed) = first_word(rest)
+  match kind {
+    "cards" => {
+      if not game.cards(request).is_empty() { fail @refusal(:second_cards) }
+      game.restore_cards(request, @cards(listed))
+    }
+    "solution" => if not game.restore_solution(request, @cards(listed)) {
+      fail @refusal(:not_a_solution)
+    }
+    else => fail @refusal(:unreadable)
+  }
+}
+
+// `asked_seed` is the one that the player gave, if any.
+pub fn resume(text: Str, asked_seed: Int?) -> Game {
+  typed = text.lines()
+  var lines = List<Line>()
+  for at, line in typed {
+    plain = plain_text(line)
+    if not plain.is_blank() { lines.push(Line { number: at + 1, text: plain }) }
+  }
+
+  first = lines.get(0) else fail BadSave.bad_line(typed.size + 1, :no_seed)
+  seed = first.number_after("seed") else fail first.refusal(:no_seed)
+  if asked_seed is some(asked) and asked != seed { fail BadSave.other_seed(seed) }
+
+  second = lines.get(1) else fail BadSave.bad_line(typed.size + 1, :no_request)
+  current = second.number_after("request") else fail second.refusal(:no_request)
+  var game = Game.new(seed, second.request(current))
+  for line in lines[2..] { line.restore(edit game) }
+  game
+}

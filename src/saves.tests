@@ -1,0 +1,139 @@
+import ./helpers { look, unrolled, walk }
+
+fn played(seed: Int, lines: [Str]) -> Game {
+  var game = Game.new(seed)
+  for line in lines { _ = game.answer(line) }
+  game
+}
+
+expect save_text(Game.new(-7)) == "seed -7\nrequest 1\n"
+
+test "a request has a line for its cards, and one for each different solution" {
+  expect save_text(played(1959, [look, "run", "clear", "request 3", "Top : swap;jump nowhere"]))
+    == "seed 1959\nrequest 3\n1 solution {look}\n3 cards top: swap; jump nowhere\n"
+  expect save_text(played(7, [
+    "request 8",
+    "a: left; a: play",
+    "request 1",
+    unrolled,
+    "run",
+    "clear",
+    walk,
+    "run",
+  ]))
+    == "seed 7\nrequest 1\n1 cards {walk}\n1 solution {walk}\n1 solution {unrolled}\n8 cards a: left; a: play\n"
+}
+
+test "an edited save is read in any order, and its solutions are judged in the file's order" {
+  tie = "jump b; a: right; b: jump a unless last; swap; play"
+  lines: List<Str> = [
+    "# Friday night",
+    "SEED 1959",
+    "",
+    " request\t1 ",
+    "8 cards left",
+    "1 solution {unrolled}",
+    "1 Solution {walk}  # my first",
+    "1 cards   RIGHT;play",
+    "1 solution {tie}",
+    "1 solution {look}",
+  ]
+
+  var game = resume(lines.join(each("\n", "\r\n")), none)
+  expect save_text(game)
+    == "seed 1959\nrequest 1\n1 cards right; play\n1 solution {tie}\n1 solution {unrolled}\n8 cards left\n"
+  expect game.answer("undo") == "There's nothing to undo."
+  expect game.answer("requests") is some(list) and list.contains("Best: 5 cards, 5,424 steps")
+}
+
+test "the first two lines are the seed and the request" {
+  (text, number, flaw) = each(
+    ("# seed 1959\n", 2, Flaw.no_seed),
+    ("request 1\nseed 1959\n", 1, :no_seed),
+    ("\nseed\nrequest 1\n", 2, :no_seed),
+    ("seed 1 2\nrequest 1\n", 1, :no_seed),
+    ("seed 9223372036854775808\nrequest 1\n", 1, :no_seed),
+    ("seed 1959", 2, :no_request),
+    ("seed 1959\n", 2, :no_request),
+    ("seed 1959\n\n1 cards play\nrequest 1\n", 3, :no_request),
+    ("seed 1959\nrequest 9\n", 2, :no_such_request),
+  )
+
+  expect resume(text, none) fails BadSave.bad_line(number, flaw)
+}
+
+test "the first bad line is named, counting blank ones" {
+  (line, flaw) = each(
+    ("seed 1959", Flaw.unreadable),
+    ("request 2", :unreadable),
+    ("1", :unreadable),
+    ("1 best 5 cards", :unreadable),
+    ("0 cards play", :no_such_request),
+    ("9 solution {look}", :no_such_request),
+    ("1 cards", :bad_card),
+    ("1 solution swap; dance", :bad_card),
+    ("2 cards swap", :second_cards),
+    ("3 solution {look}", :not_a_solution),
+    ("1 solution top: jump top", :not_a_solution),
+    ("1 solution {look}; jump nowhere", :not_a_solution),
+    ("1 solution {look}; on: play", :not_a_solution),
+  )
+
+  expect resume(
+    "seed 1959\nrequest 1\n\n2 cards swap\n{line}\n9 cards play\n",
+    none,
+  ) fails BadSave.bad_line(5, flaw)
+}
+
+test "a seed that's asked for has to be the saved one" {
+  expect resume("seed 7\nrequest 1\n", each(none, some(7))).seed == 7
+  expect resume("seed 7\nrequest 1\n", 1959) fails BadSave.other_seed(7)
+}
+
+type Move = add(Card) | solve(Way) | choose(Request) | type_line(Typed)
+
+table Way | request: Request | cards: Str {
+  slow    | :last_record     | walk
+  short   | :last_record     | look
+  tied    | :last_record     | "jump b; a: right; b: jump a unless last; swap; play"
+  fast    | :last_record     | unrolled
+  wrong   | :saddest         | look
+  waltz   | :first_waltz     | "top: jump done if waltz; right; jump top; done: swap; play"
+}
+
+table Typed  | line: Str {
+  undo       | "undo"
+  clear      | "clear"
+  remove     | "remove 1"
+  shortest   | "recall shortest"
+  fastest    | "recall fastest"
+  odd_labels | "cards: jump seed if gap; solution : jump if unless first; cards: left"
+}
+
+type FewMoves = List<Move> where it.size <= 12
+
+fn Move.lines(self) -> List<Text> {
+  match self {
+    :add(card) => ["{card.label_text()} {card.action_text()}"]
+    :solve(way) => ["request {way.request.number()}", "clear", way.cards, "run"]
+    :choose(request) => ["request {request.number()}"]
+    :type_line(typed) => [typed.line]
+  }
+}
+
+test "any game comes back as it was left" (seed: Int, moves: FewMoves) {
+  var left = Game.new(seed)
+  for line in moves.flat_map(move => move.lines()) { _ = left.answer(line) }
+  var back = resume(save_text(left), none)
+  expect back.seed == seed and back.request == left.request
+  expect Request.all.all(
+    request => back.cards(request) == left.cards(request)
+      and back.kept(request) == left.kept(request)
+  )
+  expect back.answer("requests") == left.answer("requests")
+}
+
+test "no text crashes the reader" (text: Text) {
+  start = each("", "seed 1\n", "seed 1\nrequest 1\n", "seed 1\nrequest 1\n1 solution ")
+  _ = resume("{start}{text}", none) catch _ { Game.new(0) }
+}
