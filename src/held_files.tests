@@ -1,0 +1,72 @@
+import system { FakeDisk }
+
+with Fs, Disk, FileInfo, FileControl = FakeDisk.new()
+
+fn holding(text: Str) -> HeldFile {
+  var held = HeldFile.open("bar.txt")
+  held.save(text)
+  held
+}
+
+test "a file is held through its saves, and until it's dropped" {
+  var held = holding("one")
+  expect HeldFile.open("./bar.txt") fails io.Error { reason: :busy, .. }
+  held.save("two")
+  expect HeldFile.open("bar.txt") fails io.Error { reason: :busy, .. }
+  _ = take held
+  expect HeldFile.open("bar.txt").read() == "two".bytes
+  expect io.list_names(".") == ["bar.txt"]
+}
+
+test "of two sittings that find no file, only the first to write gets it" {
+  var late = HeldFile.open("bar.txt")
+  expect late.read().is_empty()
+  first = holding("first")
+  if each(true, false) { _ = take first }
+  expect late.write("late") fails io.Error { reason: :exists, .. }
+  expect io.read_text("bar.txt") == "first"
+}
+
+test "a link is followed, and is the same file as the one that it leads to" {
+  file_details.make_symlink("bar.txt", "link.txt")
+  var held = HeldFile.open("link.txt")
+  for text in ["one", "two"] {
+    held.save(text)
+    expect io.read_text("bar.txt") == text
+    expect HeldFile.open("bar.txt") fails io.Error { reason: :busy, .. }
+  }
+}
+
+test "a file that can only be read is held, and isn't replaced" {
+  io.save("bar.txt", "mine")
+  file_details.chmod("bar.txt", 0o444)
+  var held = HeldFile.open("bar.txt")
+  expect held.read() == "mine".bytes
+  expect held.save("new") fails io.Error { reason: :denied, .. }
+  expect HeldFile.open("bar.txt") fails io.Error { reason: :busy, .. }
+}
+
+test "a save that fails at any point leaves a whole file, which is still held" {
+  var held = holding("old")
+  Fs.failing_changes = [each(0..12)]
+  held.save("new") catch _ {}
+  Fs.failing_changes = []
+  expect io.read_text("bar.txt") is "old" | "new"
+  expect HeldFile.open("bar.txt") fails io.Error { reason: :busy, .. }
+  held.save("newer")
+  expect io.read_text("bar.txt") == "newer"
+}
+
+test "a file that's been replaced or removed is taken back, but not from another sitting" {
+  var held = holding("mine")
+  if each(true, false) { io.save("bar.txt", "edited") } else { io.remove("bar.txt") }
+  if each(true, false) {
+    _other = holding("theirs")
+    expect held.save("mine again") fails io.Error { reason: :busy, .. }
+    expect io.read_text("bar.txt") == "theirs"
+  }
+
+  held.save("mine again")
+  expect io.read_text("bar.txt") == "mine again"
+  expect HeldFile.open("bar.txt") fails io.Error { reason: :busy, .. }
+}
