@@ -1,4 +1,4 @@
-// One sitting at the jukebox: takes the player's lines, and answers each.
+// The game at the jukebox: takes the player's lines, and answers each.
 import ./batches { deal, sample_rack }
 import ./cards { BadCard, BadLabel, Card, has_good_labels, link }
 import ./commands { BadCommand, Command, parse_command }
@@ -58,6 +58,11 @@ pub fn Game.restore_solution(edit self, request: Request, take cards: List<Card>
 
 pub fn Game.opening(self) -> Text { "{wording.welcome}\n\n{wording.request_card(@request)}" }
 
+pub fn Game.reopening(self) -> Text {
+  solved = Request.all.count(request => @kept(request) is not none)
+  "{wording.welcome}\n\n{wording.welcome_back(solved)}\n{@request_and_cards()}"
+}
+
 // A line that's refused changes nothing, and a blank one gets no answer.
 pub fn Game.answer(edit self, line: Str) -> Text? {
   claim @seed == old @seed
@@ -96,12 +101,12 @@ fn Game.obey(edit self, command: Command) -> Text? {
     :run => @run()
     :watch(rack) => @watch(rack else @puzzle().example else sample_rack())
     :more => @next_page()
-    :show_cards => "{wording.request_card(@request)}\n{@card_list()}"
+    :show_cards => @request_and_cards()
     :show_requests => reports.request_list(Request.all.map(request => (request, @best(request))))
     :choose(request) => {
       @request = request
       @replay = none
-      "{wording.request_card(request)}\n{@card_list()}"
+      @request_and_cards()
     }
     :hint => "The bartender leans over.\n  {house.hint(@request)}"
     :help => wording.help()
@@ -113,6 +118,8 @@ fn Game.obey(edit self, command: Command) -> Text? {
 }
 
 fn Game.card_list(self) -> Text { wording.card_list(@puzzle().deck.cards) }
+
+fn Game.request_and_cards(self) -> Text { "{wording.request_card(@request)}\n{@card_list()}" }
 
 fn Game.change_cards(edit self, change: Edit) -> Text {
   edit deck = @puzzle().deck

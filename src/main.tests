@@ -1,5 +1,10 @@
 // These tests run the real main on a simulated machine.
-import server/scenarios { run_command }
+import server/scenarios {
+  CommandResult, HostProcess, becomes_true, main_host, read_file, read_file_bytes, run_command,
+  set_disk_fault, start_command, write_file,
+}
+import ./helpers { look, walk }
+import ./wording { welcome }
 
 fn with_tool(scene: fn()) { scenarios.run(main, autostart: false, scene) }
 
@@ -29,5 +34,154 @@ test "the seed decides the test racks" with scenarios {
     expect run_command("--seed 1959", input: input) == usual
     other = run_command("--seed 7", input: input)
     expect other.exit_code == 0 and other.stdout != usual.stdout
+  })
+}
+
+test "without --save, no file is touched" with scenarios {
+  with_tool(() => {
+    expect run_command("", input: "{walk}\nrun\n").exit_code == 0
+    expect main_host().edit_disk(disk => disk.changes_tried) == 0
+  })
+}
+
+test "a missing or empty file starts a new game, and is written at once" with scenarios {
+  with_tool(() => {
+    if each(none, some(""), some(" \n")) is some(text) { write_file("bar.txt", text) }
+    (option, seed) = each(("", 1959), (" --seed -7", -7))
+    expect run_command("--save bar.txt{option}") == run_command("")
+    expect read_file("bar.txt") == "seed {seed}\nrequest 1\n"
+  })
+}
+
+test "a game goes on where it was left, with its own seed" with scenarios {
+  with_tool(() => {
+    first = "{walk}\nrun\nclear\nrequest 3\ntop: swap; top: jump nowhere if sadder\n"
+    expect run_command("--save bar.txt --seed 7", input: first)
+      == run_command("--seed 7", input: first)
+
+    waltz = "top: jump done if waltz; right; jump top; done: swap; play"
+    second = run_command(
+      "--save bar.txt",
+      input: "undo\nrequest 1\nrecall fastest\nrequest 2\n{waltz}\nrun\nquit\n",
+    )
+    expect second.exit_code == 0 and second.stdout.starts_with("""
+      {welcome}
+
+      Welcome back. You've solved 1 of 8 requests.
+      Request 3: Heartbreak
+      Play the saddest record.
+        1  top:    swap
+        2  top:    jump nowhere if sadder
+      There's nothing to undo.
+      """)
+
+    third = run_command("--save bar.txt --seed 7", input: "requests\nrequest 1\n").stdout
+    expect third.contains("You've solved 2 of 8 requests.\nRequest 2: First Dance\n")
+    expect third.contains("Best: 5 cards, 7,278 steps")
+      and third.contains("Best: 5 cards, 2,847 steps")
+    expect third.ends_with("  4  done:   swap\n  5          play\n")
+  })
+}
+
+test "an edited file is left as it was typed until something changes" with scenarios {
+  with_tool(() => {
+    typed = concat(["\u{feff}SEED 1959  # caf", [0xe9], "\r\nrequest 1\r\n"])
+    write_file("bar.txt", typed)
+    looked = run_command("--save bar.txt", input: "cards\nrun\ndance\nquit\n")
+    expect looked.exit_code == 0 and looked.stdout.contains("You've solved 0 of 8 requests.")
+    expect read_file_bytes("bar.txt") == typed
+    expect run_command("--save bar.txt", input: "play\n").exit_code == 0
+    expect read_file("bar.txt") == "seed 1959\nrequest 1\n1 cards play\n"
+  })
+}
+
+fn refused(file: Str, reason: Str) -> CommandResult {
+  CommandResult { exit_code: 2, stderr: "jukebox: {file}: {reason}\n" }
+}
+
+test "a file that can't be resumed is refused, and left as it was" with scenarios {
+  with_tool(() => {
+    (text, reason): (Text, Str) = each(
+      ("seed 7\nrequest 1\n", "it was saved with seed 7"),
+      ("# my notes\n", "line 2: expected the seed, as in `seed 1959`"),
+      (
+        "seed 1959\nrequest 1\n\n1 solution {look}\n3 solution {look}\n9 cards play\n",
+        "line 5: those cards don't solve that request",
+      ),
+      (
+        "seed 1959\nrequest 2\n2 cards swap\n2 cards play\n",
+        "line 4: that request already has a `cards` line",
+      ),
+    )
+
+    write_file("bar.txt", text)
+    expect run_command("--save bar.txt --seed 1959", input: "play\n") == refused("bar.txt", reason)
+    expect read_file("bar.txt") == text
+  })
+}
+
+test "a file that can't be read or created is refused" with scenarios {
+  with_tool(() => {
+    write_file("folder/other.txt", "")
+    expect run_command("--save folder") == refused("folder", "it's a folder")
+    expect run_command("--save nowhere/bar.txt")
+      == refused("nowhere/bar.txt", "no such file or folder")
+
+    set_disk_fault(:full)
+    full = run_command("--save bar.txt")
+    expect full.exit_code == 2 and full.stdout == "" and full.stderr.contains("jukebox: bar.txt: ")
+    expect read_file("bar.txt") is none
+  })
+}
+
+// Types a line, and waits for the output to end with this.
+fn tell(sitting: HostProcess, line: Str, ending: Str) {
+  sitting.type_text("{line}\n")
+  expect becomes_true(1s, () => sitting.stdout().ends_with("{ending}\n"))
+}
+
+test "a second sitting is refused, until the first is killed" with scenarios {
+  with_tool(() => {
+    first = start_command("--save bar.txt")
+    for (line, answer) in [("swap", "1          swap"), ("play", "2          play")] {
+      tell(first, line, answer)
+      expect run_command("--save bar.txt", input: "clear\n")
+        == refused("bar.txt", "another sitting is using it")
+    }
+
+    first.signal(:kill)
+    _ = first.wait_for_exit(1s)
+    expect run_command("--save bar.txt").stdout.ends_with("  1          swap\n  2          play\n")
+  })
+}
+
+test "each answer warns until a save works, and a game that ends unsaved exits with 2"
+    with scenarios {
+  with_tool(() => {
+    sitting = start_command("--save bar.txt")
+    tell(sitting, "swap", "1          swap")
+    set_disk_fault(:full)
+    tell(sitting, "hint", "before you step.")
+    tell(sitting, "play", "2          play\nCouldn't save your game.")
+    tell(
+      sitting,
+      "\nmove 1 9",
+      "Couldn't save your game.\nThere's no card 9.\nCouldn't save your game.",
+    )
+    expect read_file("bar.txt") == "seed 1959\nrequest 1\n1 cards swap\n"
+
+    is_mended = each(true, false)
+    if is_mended { set_disk_fault(:ok) }
+    warning = if is_mended { "" } else { "\nCouldn't save your game." }
+    if each(true, false) {
+      tell(sitting, "quit", "Get home safe.{warning}")
+    } else {
+      sitting.close_input()
+    }
+
+    expect sitting.wait_for_exit(1s) == if is_mended { 0 } else { 2 }
+    expect sitting.stderr().contains("jukebox: couldn't save bar.txt: ") == not is_mended
+    expect read_file("bar.txt")
+      == "seed 1959\nrequest 1\n1 cards {if is_mended { "swap; play" } else { "swap" }}\n"
   })
 }

@@ -18,6 +18,8 @@ pub const welcome = """
   `help` lists all the cards and commands.
   """
 
+pub const not_saved = "Couldn't save your game."
+
 const card_help = """
   A rack has 1 to 9 records, each with its own sadness: 9 is the saddest, and 4w
   is a waltz. The arm starts at the first slot, on the left, with an empty hand.
@@ -43,6 +45,10 @@ pub fn help() -> Text {
   // A column that was wide enough for `recall` would push other lines past 80 characters.
   verbs = Verb.all.map(verb => "  {verb.usage.pad_end(14)}  {verb.purpose}").join("\n")
   "{card_help}\n\nSensors\n{indented_table(sensors)}\n\nCommands\n{verbs}"
+}
+
+pub fn welcome_back(solved: Int) -> Text {
+  "Welcome back. You've solved {solved} of {Request.all.size} requests."
 }
 
 pub fn request_card(request: Request) -> Text {
