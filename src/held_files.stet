@@ -9,8 +9,7 @@ import io
 import system { OpenFile }
 import tasks
 
-// `locked` is none while nothing has the name.
-pub type HeldFile { path: Path, locked: io.File? = none }
+pub type HeldFile { path: Path, locked: io.File, was_missing: Bool }
 
 // Two sittings that start together may each see the other's lock, so they step back and try again.
 const lock_tries = 3
@@ -41,38 +40,33 @@ fn open_alone(path: Path) -> io.File {
   fail io.error(path, :busy)
 }
 
-// Holds the file that has the name now, which is a new one if an editor has replaced it.
-fn HeldFile.hold(edit self) {
-  if @locked is some(file) and is_named(@path, file) { return }
-  @locked = if io.stat(@path) is none { none } else { open_alone(@path) }
+// A missing file is created empty, so that there's something to lock.
+fn create_if_missing(path: Path) -> Bool {
+  is_missing = io.stat(path) is none
+  if is_missing { _ = io.open_to_write(path, durable: false) }
+  is_missing
 }
 
-// Fails with :busy if another sitting holds the file. A missing one is held once it's written.
+// Fails with :busy if another sitting holds the file.
 pub fn HeldFile.open(take path: Path) -> HeldFile {
-  var held = HeldFile { path }
-  held.hold()
-  held
+  was_missing = create_if_missing(path)
+  HeldFile { locked: open_alone(path), path, was_missing }
 }
 
-// A missing file reads as empty.
-pub fn HeldFile.read(self) -> List<u8> {
-  if @locked is some(file) { file.read_all() } else { [] }
+pub fn HeldFile.read(self) -> List<u8> { @locked.read_all() }
+
+// Takes back the file that `open` created, if it did.
+pub fn HeldFile.abandon(take self) {
+  if @was_missing { io.remove(file_details.resolve_link(@path)) }
 }
 
-// Saves over whatever has the name now, unless another sitting holds that.
 pub fn HeldFile.save(edit self, text: Str) {
-  @hold()
-  @write(text)
-}
-
-// Replaces the file that was found. If there was none, it fails rather than replace a new one.
-pub fn HeldFile.write(edit self, text: Str) {
   path = @path
-  options = SaveOptions {
-    mode: 0o666,
-    overwrite: if @locked is none { :nothing } else { :writable },
-  }
 
+  // If an editor has replaced the file or removed it, another sitting may have it by now.
+  if not is_named(path, @locked) { self = HeldFile.open(path) }
+
+  options = SaveOptions { mode: 0o666 }
   file_details.with_parent(file_details.resolve_link(path), (folder, name) => {
     file_changes.with_uncommitted_file_in(folder, name, options, pending => {
       set_lock(path, pending.file, :shared)

@@ -18,13 +18,19 @@ test "a file is held through its saves, and until it's dropped" {
   expect io.list_names(".") == ["bar.txt"]
 }
 
-test "of two sittings that find no file, only the first to write gets it" {
-  var late = HeldFile.open("bar.txt")
-  expect late.read().is_empty()
-  first = holding("first")
-  if each(true, false) { _ = take first }
-  expect late.write("late") fails io.Error { reason: :exists, .. }
+test "a missing file is held from the start, so a second sitting can't write it" {
+  var first = HeldFile.open("bar.txt")
+  expect first.read().is_empty()
+  expect HeldFile.open("bar.txt") fails io.Error { reason: :busy, .. }
+  first.save("first")
   expect io.read_text("bar.txt") == "first"
+}
+
+test "a file that's abandoned is removed only if it was missing" {
+  was_there = each(true, false)
+  if was_there { io.save("bar.txt", "") }
+  HeldFile.open("bar.txt").abandon()
+  expect io.exists("bar.txt") == was_there
 }
 
 test "a link is followed, and is the same file as the one that it leads to" {

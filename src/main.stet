@@ -22,7 +22,7 @@ fn play(edit sitting: Sitting) {
 }
 
 fn trouble(problem: io.Error) -> LogLine {
-  if problem.reason is :busy | :exists { return "another sitting is using it" }
+  if problem.reason is :busy { return "another sitting is using it" }
   "{problem.reason}"
 }
 

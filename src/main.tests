@@ -3,6 +3,7 @@ import server/scenarios {
   CommandResult, HostProcess, becomes_true, main_host, read_file, read_file_bytes, run_command,
   set_disk_fault, start_command, write_file,
 }
+import tasks
 import ./helpers { look, walk }
 import ./wording { welcome }
 
@@ -183,5 +184,67 @@ test "each answer warns until a save works, and a game that ends unsaved exits w
     expect sitting.stderr().contains("jukebox: couldn't save bar.txt: ") == not is_mended
     expect read_file("bar.txt")
       == "seed 1959\nrequest 1\n1 cards {if is_mended { "swap; play" } else { "swap" }}\n"
+  })
+}
+
+// Each of these changes the game, and ends its answer with the words beside it.
+const changes: List<(Text, Text)> = [
+  (look, "5          play"),
+  ("run", "type `request 2`."),
+  ("request 3", "the saddest record.\nYou have no cards."),
+]
+
+// The file before those changes, and after each.
+const stages: List<Text> = [
+  "seed 1959\nrequest 1\n",
+  "seed 1959\nrequest 1\n1 cards {look}\n",
+  "seed 1959\nrequest 1\n1 cards {look}\n1 solution {look}\n",
+  "seed 1959\nrequest 3\n1 cards {look}\n1 solution {look}\n",
+]
+
+fn was_answered_without_warning(ending: Str, output: Str) -> Bool {
+  output.contains("{ending}\n") and not output.contains("{ending}\nCouldn't save")
+}
+
+test "whatever fails, the file opens with every change that had no warning" with scenarios {
+  set_time_limit(120s)
+  with_tool(() => {
+    if each(true, false) { write_file("bar.txt", stages[0]) }
+    input = changes.map(change => change.0).join("\n")
+    ended = simulate(() => run_command("--save bar.txt", input: input))
+
+    expect run_command("--save bar.txt").exit_code == 0
+
+    // A power cut may take back a new game that was never shown, and leave no file or an empty one.
+    saved = read_file("bar.txt") else ""
+    stage = stages.find(if saved.is_empty() { stages[0] } else { saved })
+      else panic("the file isn't whole")
+    if ended.stdout != "" { expect not saved.is_empty() }
+    for at, (_, ending) in changes {
+      if was_answered_without_warning(ending, ended.stdout) { expect stage > at }
+    }
+
+    if ended.exit_code == 0 { expect stage == changes.size }
+  })
+}
+
+test "sittings that start together never lose each other's cards" with scenarios {
+  set_time_limit(120s)
+  with_tool(() => {
+    if each(true, false) { write_file("bar.txt", stages[0]) }
+    ended = simulate(only: [], () => tasks.map_index(3, at => {
+      run_command("--save bar.txt", input: "a{at}: swap\nb{at}: play\n")
+    }))
+
+    saved = read_file("bar.txt") else ""
+    for at, result in ended {
+      if saved.contains("a{at}: swap; b{at}: play") {
+        expect result.exit_code == 0 and not result.stdout.contains("Couldn't save")
+      } else {
+        expect result == refused("bar.txt", "another sitting is using it")
+      }
+    }
+
+    expect ended.any(result => result.exit_code == 0)
   })
 }

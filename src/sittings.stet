@@ -26,7 +26,13 @@ pub fn Sitting.with_file(path: Path, seed: Int?) -> Sitting {
   is_resumed = not text.is_blank()
   game = if is_resumed { resume(text, seed) } else { new_game(seed) }
   saved = save_text(game)
-  if not is_resumed { file.write(saved) }
+  if not is_resumed {
+    file.save(saved) catch e {
+      file.abandon() catch _ {}  // The first failure is the one to report.
+      fail e
+    }
+  }
+
   Sitting { game, is_resumed, file, saved }
 }
 

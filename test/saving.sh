@@ -1,0 +1,41 @@
+#!/bin/sh
+# Saves with the built program, $PROGRAM, on a real disk, with real locks and real kills.
+set -eu
+
+complain() { echo "$1"; exit 1; }
+
+# A sitting that saves without a pause keeps others out, by any name, until it's killed. The file
+# then has at least as many cards as were answered.
+ln -s bar.txt link.txt
+for signal in KILL TERM KILL HUP KILL; do
+  rm -f bar.txt
+  : > out
+  yes swap | head -n 100000 | "$PROGRAM" --save link.txt > out &
+  sitting=$!
+  timeout 20 sh -c 'until grep -q "1  *swap" out; do sleep 0.01; done'
+  for name in bar.txt link.txt ./bar.txt "$PWD/bar.txt"; do
+    "$PROGRAM" --save "$name" < /dev/null > second 2>&1 || true
+    grep -q 'another sitting is using it' second || { kill $sitting; complain "$(head second)"; }
+  done
+
+  kill -$signal $sitting
+  wait 2> /dev/null
+  "$PROGRAM" --save bar.txt < /dev/null > back
+  [ "$(grep -c '  swap$' back)" -ge "$(grep -c '  swap$' out)" ] || complain "$signal lost a card"
+done
+
+# The cards are safe during a run that takes half a minute.
+slow='a: jump c unless first; b: jump e if sadder; c: left; d: jump a if sadder; e: swap; '\
+'jump g unless sadder; g: jump d if last; right; swap; jump b unless first'
+printf '%s\nrun\n' "$slow" | timeout -s INT 3 "$PROGRAM" --save slow.txt > out || true
+grep -qxF "1 cards $slow" slow.txt || complain "Ctrl-C lost the cards"
+
+# A very long solution is saved, judged afresh and recalled.
+{
+  printf 'jump look; on: right; look: jump on unless last; swap; play'
+  awk 'BEGIN { for (i = 0; i < 400000; i++) printf "; c%d: jump c%d", i, i }'
+  printf '\nrun\nclear\n'
+} | timeout 30 "$PROGRAM" --save long.txt > out
+printf 'recall fastest\nrequests\n' | timeout 30 "$PROGRAM" --save long.txt > out
+grep -qF 'Best: 400005 cards, 5,924 steps' out || complain "$(tail -n 20 out)"
+[ "$(grep -c 'c399999: jump c399999$' long.txt)" = 2 ] || complain "the long deck wasn't saved"
