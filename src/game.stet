@@ -27,6 +27,24 @@ pub type Game {
 }
   claim @puzzles.size == Request.all.size
 
+  // However a solution came to be kept, it solves its request on this game's racks.
+  claim every request: Request {
+    if @puzzles[Int(request)].kept is some(kept) {
+      is_true_solution(kept.shortest, request, @seed)
+        and is_true_solution(kept.fastest, request, @seed)
+    }
+  }
+
+spec fn passes(cards: [Card], request: Request, seed: Int) -> Bool {
+  link(cards) returns program and solves(request, program, deal(request, seed))
+}
+
+spec fn is_true_solution(solution: Solution, request: Request, seed: Int) -> Bool {
+  passes(solution.cards, request, seed)
+    and link(solution.cards) returns program
+    and solution.steps == steps_over(program, deal(request, seed))
+}
+
 pub fn Game.new(seed: Int, request: Request = :last_record) -> Game {
   Game { seed, request, puzzles: Request.all.map(_ => Puzzle { deck: Deck.new() }) }
 }
@@ -50,6 +68,10 @@ pub fn Game.restore_cards(edit self, request: Request, take cards: List<Card>) {
 
 // Judges a saved solution as `run` would, and returns whether it passed.
 pub fn Game.restore_solution(edit self, request: Request, take cards: List<Card>) -> Bool {
+  claim result == passes(old cards, request, old @seed)
+  claim @seed == old @seed and @request == old @request
+  claim every other: Request { @cards(other) == (old self).cards(other) }
+
   program = link(cards) catch _ { return false }
   :solved(steps) = judge(request, program, deal(request, @seed)) else return false
   @puzzles[Int(request)].keep(Solution { cards, steps })
@@ -132,6 +154,17 @@ fn Game.change_cards(edit self, change: Edit) -> Text {
 }
 
 fn Game.recall(edit self, measure: Measure) -> Text {
+  // The cards solve the request, and earn their half of the best score that's listed.
+  claim if (old self).best(old @request) is some(best) {
+    cards = @puzzle().deck.cards
+    succeeds and passes(cards, @request, @seed) and match measure {
+      :shortest => cards.size == best.cards
+      :fastest => steps_over(link(cards), deal(@request, @seed)) == best.steps
+    }
+  } else {
+    self == old self
+  }
+
   kept = @puzzle().kept else return "You haven't solved this request yet."
   @change_cards(:replace_all(kept.by(measure).cards))
 }

@@ -9,6 +9,14 @@ pub data Solution { cards: List<Card>, steps: Int }
 
 pub fn Solution.score(self) -> Score { Score { cards: @cards.size, steps: @steps } }
 
+spec fn is_shorter(a: Solution, b: Solution) -> Bool {
+  a.cards.size < b.cards.size or (a.cards.size == b.cards.size and a.steps < b.steps)
+}
+
+spec fn is_faster(a: Solution, b: Solution) -> Bool {
+  a.steps < b.steps or (a.steps == b.steps and a.cards.size < b.cards.size)
+}
+
 fn Solution.beats(self, other: Solution, measure: Measure) -> Bool {
   match measure {
     :shortest => (@cards.size, @steps) < (other.cards.size, other.steps)
@@ -17,11 +25,17 @@ fn Solution.beats(self, other: Solution, measure: Measure) -> Bool {
 }
 
 pub type Kept { pub readonly shortest: Solution, pub readonly fastest: Solution }
+  // Neither is better than the other at the other's own measure.
+  claim not is_shorter(@fastest, @shortest) and not is_faster(@shortest, @fastest)
+  claim if @shortest.score() == @fastest.score() { @shortest == @fastest }
 
 pub fn Kept.new(first: Solution) -> Kept { Kept { shortest: first, fastest: first } }
 
 // A full tie keeps the earlier solution.
 pub fn Kept.offer(edit self, found: Solution) {
+  claim @shortest == if is_shorter(found, old @shortest) { found } else { old @shortest }
+  claim @fastest == if is_faster(found, old @fastest) { found } else { old @fastest }
+
   if found.beats(@shortest, :shortest) { @shortest = found }
   if found.beats(@fastest, :fastest) { @fastest = found }
 }
@@ -33,4 +47,17 @@ pub fn Kept.by(self, measure: Measure) -> read Solution {
   }
 }
 
-pub fn Kept.best(self) -> Score { @shortest.score().best_with(@fastest.score()) }
+pub fn Kept.best(self) -> Score {
+  claim result.cards == @shortest.cards.size and result.steps == @fastest.steps
+
+  @shortest.score().best_with(@fastest.score())
+}
+
+// A saved game has just these two solutions, in this order, and they're enough to choose again.
+pub fn Kept.is_chosen_again(self) -> Bool {
+  claim result
+
+  var again = Kept.new(@shortest)
+  again.offer(@fastest)
+  again == self
+}
