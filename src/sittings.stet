@@ -42,6 +42,13 @@ pub fn Sitting.opening(self) -> Text {
 
 // Does nothing if there's no file, or if it has the game already.
 pub fn Sitting.save(edit self) {
+  claim identical(@game, old @game) and (@file is none) == (old @file is none)
+  claim if fails { @saved is none }
+  claim if succeeds and @file is not none { @saved == save_text(@game) }
+  claim if @saved is some(text) and @saved != old @saved {
+    last HeldFile.save(text: text) returned _
+  }
+
   edit file = @file else return
   text = save_text(@game)
   if @saved == text { return }
@@ -51,6 +58,18 @@ pub fn Sitting.save(edit self) {
 }
 
 pub fn Sitting.answer(edit self, line: Str) -> Text? {
+  claim if result is some(text) and @file is not none {
+    if @saved is some(saved) {
+      saved == save_text(@game)
+    } else {
+      text.ends_with(wording.not_saved)
+    }
+  }
+
+  claim if @saved is some(text) and @saved != old @saved {
+    last HeldFile.save(text: text) returned _
+  }
+
   answer = try @game.answer(line)
   @save() catch _ { return "{answer}\n{wording.not_saved}" }
   answer
