@@ -36,6 +36,21 @@ A rack has one to nine records. Each is written as its sadness, from 1 to 9, wit
 | `jump LABEL` | Goes on from the card that begins with `LABEL:`. |
 | `jump LABEL if SENSOR`, `jump LABEL unless SENSOR` | The same, depending on a sensor: `sadder`, `waltz`, `gap`, `first` or `last`. |
 
+## Keeping your game
+
+Each request keeps the shortest and the fastest of the solutions that `run` has passed. `recall shortest` and `recall fastest` bring them back, and `undo` takes that back.
+
+    tmp/main --save bar.txt
+
+This keeps your request, cards and solutions in bar.txt, and goes on from there next time, with the same seed. Every change is saved before it's answered. If that fails, the answer ends with `Couldn't save your game.` One sitting can use the file at a time. Between sittings, you can edit it:
+
+    seed 1959
+    request 3
+    1 solution jump look; on: right; look: jump on unless last; swap; play
+    3 cards top: swap; jump nowhere
+
+Each `solution` is judged afresh. A file with a mistake in it is refused, with the line's number, and left as it was. Each change writes the whole file, so pipe in a very long deck on one line, with `;` between its cards.
+
 ## What's proved
 These hold for any cards, any rack and any seed.
 
@@ -51,7 +66,13 @@ The `run` command:
 - Your card count, total steps and count of failures are the true ones, and the failure that's shrunk is the first.
 - A shrunken rack is no larger, has the requested record in it, and still makes the cards fail. The run and the wanted record that go with it are its own. It's an endless loop exactly when the rack that it came from was.
 - If the cards loop on any test rack, the report says "endless loop".
-- A best score changes only when `run` finds a solution to that request. It keeps the fewest cards and the fewest steps.
+- During play, a best score changes only when `run` finds a solution to that request. It keeps the fewest cards and the fewest steps.
+
+Kept solutions and saving:
+- However the save file was edited, every kept solution solves its request on this game's racks, and a request has a best score only if it has one. Cards that are read as a saved solution are accepted exactly when `run` would pass them.
+- Recalled cards solve the request. The shortest has the best score's cards, and the fastest has its steps.
+- Choosing between a kept solution and a new one follows the rules for shortest, fastest and ties. Choosing afresh from the two that were kept gives the same two.
+- With `--save`, an answer ends with the warning unless the game as it stands is the one that was last saved, or the one that the sitting began with. What a save does on the disk is only tested.
 
 The rest:
 - Every request can be solved: the house's cards play the requested record on any rack that has it.
@@ -72,5 +93,9 @@ The rest:
 - That a shrunken rack is small, and that it's the one that `watch` then shows.
 - That `request` goes to the request that you name, and that each request keeps its own cards.
 - That the house's score beside yours is for the same racks, and that `requests` lists your true best scores.
+- That `run` keeps the very cards that you typed, and that `recall` brings them back with their labels.
+- That a saved game reads back exactly as it was left, on generated games. The reading of an edited file, the refusals, and the count in "Welcome back".
+- That the save file still opens, with every change that had no warning, after a kill, a power cut or a failing disk. That's simulated at each file operation, and tried with real kills.
+- That a second sitting is refused, even one that starts at the same moment or comes by a link.
 - That reading, editing and checking the labels of a long deck is quick.
 - The reading of what you type, the edits and undo, the exit codes, and all else that's printed, including the rows of `watch`.
