@@ -1,8 +1,7 @@
 # Notes
 
 ## Open questions
-- Is a save file with only blank lines and comments "empty"? Here one with nothing but white space starts a new game. One with comments is refused for its missing seed, since a new game would erase them.
-- What should become of an edit that's made to the save file while a sitting has it open? Here the sitting's next change overwrites it. A sitting marks the file itself as in use, and keeps no lock file beside it. So if an editor replaces the file, or it's deleted, a second sitting can open it until the first one next saves. The first can't save for as long as the second goes on.
+- What should `seed N` do with a kept solution that can't come along? Cards can pass one seed's 500 racks and fail another's, and the fastest on one seed may be no faster than the shortest on another. Keeping them would break rules 7 to 9. Here the seed changes, and the answer goes on to say which solution is no longer kept and why, with its cards on one line, to be typed again. Going back to the old seed doesn't bring it back. The other ways would be to refuse the seed, or to give the save file a new kind of line for such cards.
 
 ## Rules that must always hold
 1. The arm never copies or loses a record.
@@ -14,6 +13,8 @@
 7. When I come back, my request, cards, kept solutions and best scores are exactly as I left them.
 8. However the save file was edited, a request counts as solved only by cards that solve it on this game's racks, and recalled cards earn the best score that's listed.
 9. Whenever the game is killed, the save file still opens, with every change that I saw answered without a warning.
+10. Once I'm told that the seed is N, `run` judges my cards and the house's on exactly the racks that `--seed N` deals.
+11. Changing the seed never changes the cards that I'm working on, in any request.
 
 ## Other rules
 - A request is about the rack as it stood before the arm moved.
@@ -21,7 +22,7 @@
 - `sadder` is on for any record when the hand is empty, and is never on at a gap.
 - Every card that's worked is one step, even a jump that isn't taken. Reaching for a card after the last is a step too, and fails. A label isn't a card.
 - A state is the next card, the arm's slot, the hand and every slot's contents. There's no limit on steps or cards.
-- The seed is 1959 unless `--seed` or the saved game gives another. Each request has its own racks, which are the same on every `run`, and may include the same rack twice. If 100 draws in a row lacked the requested record, the rack dealt would be 2 3w 5 1w 4, but that's too unlikely to happen for any seed.
+- The seed is 1959 unless `--seed`, the saved game or `seed N` gives another. Each request has its own racks, which are the same on every `run` with that seed, and may include the same rack twice. If 100 draws in a row lacked the requested record, the rack dealt would be 2 3w 5 1w 4, but that's too unlikely to happen for any seed.
 - `run` works out every rack for an exact count, however long that takes.
 - Shrinking starts from the first rack that failed. It leaves out records, turns waltzes into plain songs and lowers the numbers, but keeps the order. An endless loop stays one, and a run that stopped still stops, though maybe in a different way. The report describes the result's failure.
 - If the first rack that failed isn't an endless loop and a later one is, `run` also names the first such rack, as it was dealt.
@@ -30,10 +31,11 @@
 - Capitals and small letters are the same, and `#` begins a comment. A line with any mistake in it changes nothing.
 - Requests can be taken in any order. Each keeps its own cards, undo history and two solutions. The shortest has the fewest cards, and then the fewest steps. The fastest has the fewest steps, and then the fewest cards. A full tie keeps the earlier one. The best score is the shortest's cards and the fastest's steps.
 - `recall` is an edit like `replace`, so `undo` passes over one that changed nothing.
+- `seed N` judges each request's kept solutions afresh, the shortest first, as opening a saved game does. It isn't an edit, so `undo` doesn't take it back, and a replay goes on. Naming the seed that's in use only shows it.
 - The house's scores are good but not the best possible.
 - `watch` shows 40 steps at a time, gives the ending on its last page, and refuses a rack that doesn't have the requested record. Changing the cards or the request ends the replay.
-- Without `--save`, no file is touched. With it, a missing or empty file is written at once, and every change is saved before its answer is printed. A resumed file is left as it was typed until something changes. If the file is a link, the game is kept where it leads.
-- The save file has the seed, the current request, and then each request's cards, shortest solution and, if that differs, its fastest. Lines after the first two are read in any order, and each `solution` is judged afresh. Scores, undo history and `watch`'s rack aren't saved.
+- Without `--save`, no file is touched. With it, a file that's missing or has only white space starts a new game and is written at once, and every change is saved before its answer is printed. A resumed file is left as it was typed until something changes. If the file is a link, the game is kept where it leads.
+- The save file has the seed that's in use, the current request, and then each request's cards, shortest solution and, if that differs, its fastest. Lines after the first two are read in any order, and each `solution` is judged afresh. Scores, undo history and `watch`'s rack aren't saved.
 - If saving fails, that answer ends with "Couldn't save your game.", and so does each later one until a save works. A blank line has no answer, and tries nothing. A game that's unsaved when it ends tries once more, and says why on standard error if that fails too.
-- A save file is refused, and left as it was, if it can't be read or created, isn't a regular file, is in use by a sitting that's still alive, has another seed than `--seed`, or has a bad line. The first bad line is named, and a missing one is numbered as the line after the last. A file that can be read but not written is played, with the warning.
+- A save file is refused, and left as it was, if it can't be read or created, isn't a regular file, is in use by a sitting that's still alive, has another seed than `--seed`, has only comments, or has a bad line. The first bad line is named, and a missing one is numbered as the line after the last. A file that can be read but not written is played, with the warning.
 - The exit code is 0 after `quit` or the end of input, whether or not anything was solved, 2 for a bad option, input that can't be read, a refused save file or a game that ends unsaved, 101 if the output can't be written, and 141 if its pipe is closed.
