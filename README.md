@@ -51,6 +51,8 @@ This keeps your request, cards and solutions in bar.txt, and goes on from there 
 
 Each `solution` is judged afresh. A file with a mistake in it is refused, with the line's number, and left as it was. Each change writes the whole file, so pipe in a very long deck on one line, with `;` between its cards.
 
+Don't edit, replace or delete the file during a sitting. That isn't supported, and the sitting may overwrite what's there.
+
 ## What's proved
 These hold for any cards, any rack and any seed.
 
