@@ -45,6 +45,18 @@ spec fn is_true_solution(solution: Solution, request: Request, seed: Int) -> Boo
     and solution.steps == steps_over(program, deal(request, seed))
 }
 
+// Judges the cards as `run` would, and returns none if they don't pass.
+fn as_solution(take cards: List<Card>, request: Request, seed: Int) -> Solution? {
+  claim (result is not none) == passes(old cards, request, seed)
+  claim if result is some(found) {
+    found.cards == old cards and is_true_solution(found, request, seed)
+  }
+
+  program = link(cards) catch _ { return none }
+  :solved(steps) = judge(request, program, deal(request, seed)) else return none
+  Solution { cards, steps }
+}
+
 pub fn Game.new(seed: Int, request: Request = :last_record) -> Game {
   Game { seed, request, puzzles: Request.all.map(_ => Puzzle { deck: Deck.new() }) }
 }
@@ -72,9 +84,8 @@ pub fn Game.restore_solution(edit self, request: Request, take cards: List<Card>
   claim @seed == old @seed and @request == old @request
   claim every other: Request { @cards(other) == (old self).cards(other) }
 
-  program = link(cards) catch _ { return false }
-  :solved(steps) = judge(request, program, deal(request, @seed)) else return false
-  @puzzles[Int(request)].keep(Solution { cards, steps })
+  found = as_solution(cards, request, @seed) else return false
+  @puzzles[Int(request)].keep(found)
   true
 }
 
