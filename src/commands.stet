@@ -19,6 +19,7 @@ pub table Verb | usage: Str                | purpose: Str {
   recall       | "recall shortest|fastest" | "bring back one of your best solutions"
   requests     | "requests"                | "list the requests"
   request      | "request N"               | "work on request N"
+  seed         | "seed [N]"                | "show the seed, or deal the racks of seed N"
   hint         | "hint"                    | "ask the bartender"
   help         | "help"                    | "show this"
   quit         | "quit"                    | "go home"
@@ -35,6 +36,7 @@ pub type Command =
   | show_cards
   | show_requests
   | choose(Request)
+  | seed(Int?)
   | hint
   | help
   | quit
@@ -86,6 +88,7 @@ pub fn parse_command(line: Str) -> Command {
     :recall => :recall(Measure.from_name(rest) else fail BadCommand.wrong_usage(verb))
     :requests => alone(verb, rest, :show_requests)
     :request => :choose(request_numbered(number_for(verb, rest)))
+    :seed => :seed(if rest.is_empty() { none } else { number_for(verb, rest) })
     :hint => alone(verb, rest, :hint)
     :help => alone(verb, rest, :help)
     :quit => alone(verb, rest, :quit)

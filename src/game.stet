@@ -73,6 +73,14 @@ fn Puzzle.keep(edit self, found: Solution) {
   if edit @kept is some(kept) { kept.offer(found) } else { @kept = Kept.new(found) }
 }
 
+// Chooses again among the kept solutions that pass this seed's racks, as reading a save would.
+fn Puzzle.rejudge(edit self, request: Request, seed: Int) {
+  earlier = @kept.take() else return
+  for solution in earlier.solutions() {
+    if as_solution(solution.cards, request, seed) is some(found) { @keep(found) }
+  }
+}
+
 // Gives a request its saved cards, with nothing to undo.
 pub fn Game.restore_cards(edit self, request: Request, take cards: List<Card>) {
   @puzzles[Int(request)].deck = Deck.new(cards)
@@ -98,13 +106,18 @@ pub fn Game.reopening(self) -> Text {
 
 // A line that's refused changes nothing, and a blank one gets no answer.
 pub fn Game.answer(edit self, line: Str) -> Text? {
-  claim @seed == old @seed
+  claim if parse_command(line) returns :seed(some(seed)) {
+    @seed == seed
+  } else {
+    @seed == old @seed
+  }
+
   claim before Game.run(game) { game == old self }
   claim if parse_command(line) returns :run and has_good_labels(old @puzzle().deck.cards) {
     last Game.run returned report and result == report
   }
 
-  claim if not (parse_command(line) returns :run) {
+  claim if not (parse_command(line) returns :run) and @seed == old @seed {
     every request: Request { @best(request) == (old self).best(request) }
   }
 
@@ -141,6 +154,11 @@ fn Game.obey(edit self, command: Command) -> Text? {
       @replay = none
       @request_and_cards()
     }
+    :seed(some(seed)) if seed != @seed => {
+      @change_seed(seed)
+      "Fresh racks! The seed is now {@seed}."
+    }
+    :seed(_) => "The seed is {@seed}."
     :hint => "The bartender leans over.\n  {house.hint(@request)}"
     :help => wording.help()
     :quit => {
@@ -178,6 +196,11 @@ fn Game.recall(edit self, measure: Measure) -> Text {
 
   kept = @puzzle().kept else return "You haven't solved this request yet."
   @change_cards(:replace_all(kept.by(measure).cards))
+}
+
+fn Game.change_seed(edit self, seed: Int) {
+  for request in Request.all { @puzzles[Int(request)].rejudge(request, seed) }
+  @seed = seed
 }
 
 fn Game.run(edit self) -> Text {

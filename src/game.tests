@@ -1,6 +1,9 @@
 import ./cards { Action, Card, Program, Sensor }
 import ./commands { Verb }
-import ./helpers { look, model_run, program_from, program_of, unrolled, walk }
+import ./helpers {
+  hasty, look, model_run, overtaking_seed, padded, program_from, program_of, steady, tying_seed,
+  unrolled, walk,
+}
 import ./records { parse_rack, rack_text }
 
 // Returns the answer to the last line.
@@ -306,4 +309,104 @@ test "more goes on with a replay, unless it's over or out of date" {
   expect answer_to([long, "watch", "cards", "more"]).contains("At step 51")
   line = each("more", "play", "undo", "request 2")
   expect answer_to([long, "watch", line, "more"]).starts_with("There's no more to see.")
+}
+
+test "seed changes nothing unless it names another" {
+  usage = "Type `seed [N]` to show the seed, or deal the racks of seed N."
+  (line, expected) = each(
+    ("seed", "The seed is 1959."),
+    ("SEED 1959  # the same", "The seed is 1959."),
+    ("seed +01959", "The seed is 1959."),
+    ("seed blue", usage),
+    ("seed 7 8", usage),
+    ("seed 7; swap", usage),
+    ("seed 9223372036854775808", usage),
+    ("swap; seed 7", "`seed` is a command and not a card, so it needs a line to itself."),
+  )
+
+  var game = Game.new(1959)
+  for earlier in [look, "run", "watch"] { _ = game.answer(earlier) }
+  before = game
+  expect game.answer(line) == expected
+  expect game == before
+}
+
+expect answer_to(["seed : jump seed"]) == "  1  seed:   jump seed"
+expect answer_to(["seed 20270107"]) == "Fresh racks! The seed is now 20270107."
+expect answer_to(["seed 20270107", "seed"]) == "The seed is 20270107."
+
+test "a new seed leaves the request, the cards, undo and watch as they were" {
+  var game = Game.new(1959)
+  for line in ["swap", "play", "run", "request 3", "swap;".repeat(50), "watch 4w 9"] {
+    _ = game.answer(line)
+  }
+
+  var unchanged = copy game
+  expect game.answer("seed 7") == "Fresh racks! The seed is now 7."
+  for line in ["more", "cards", "watch", "undo", "undo", "request 1", "watch", "undo"] {
+    expect game.answer(line) == unchanged.answer(line)
+  }
+
+  expect game.answer("seed") == "The seed is 7."
+}
+
+test "run fails cards on the new seed's racks" {
+  expect answer_to(["top: right; jump top unless last; swap; play", "run", "seed 7", "run"])
+    .starts_with("Not yet. Your 4 cards failed on 50 of 500 racks.\n  Failed on:  8w\n")
+}
+
+test "kept solutions come along to a new seed, with their steps on its racks" {
+  waltz = "top: jump done if waltz; right; jump top; done: swap; play"
+  var game = Game.new(1959)
+  for line in [look, "run", "clear", unrolled, "run", "request 2", waltz] { _ = game.answer(line) }
+
+  expect game.answer("seed -3") == "Fresh racks! The seed is now -3."
+  expect game.answer("requests") is some(list)
+    and list.contains("Best: 5 cards, 5,366 steps")
+    and list.count("solved") == 1
+  expect game.answer("run") is some(report)
+    and report.contains("You            5  2,637")
+    and report.contains("The house      5  2,758")
+
+  expect game.answer("seed 7") == "Fresh racks! The seed is now 7."
+  expect game.best(:last_record) == Score { cards: 5, steps: 5352 }
+  expect game.best(:first_waltz) == Score { cards: 5, steps: 2847 }
+  _ = game.answer("request 1")
+  expect game.answer("recall shortest") == answer_to([look])
+  expect game.answer("run") is some(report) and report.count("5  5,852") == 2
+  expect game.answer("recall fastest") == answer_to([unrolled])
+}
+
+test "a request is no longer solved if its only solution fails the new racks" {
+  var game = Game.new(0)
+  for line in ["request 2", hasty, "run"] { _ = game.answer(line) }
+  expect game.best(:first_waltz) == Score { cards: 16, steps: 2251 }
+
+  _ = game.answer("seed 7")
+  expect game.answer("requests") == answer_to(["requests"])
+  expect game.answer("recall shortest") == "You haven't solved this request yet."
+  expect game.answer("cards") == answer_to(["request 2", hasty, "cards"])
+}
+
+test "a solution that passes the new racks takes the place of one that fails them" {
+  // The one that fails is the fastest in the first pair, and the shortest in the second.
+  (sound, lucky): (Text, Text) =
+    each((steady, hasty), ("jump done if waltz; right; {hasty}", "jump on; on: {hasty}"))
+  var game = Game.new(0)
+  for line in ["request 2", sound, "run", "clear", lucky, "run"] { _ = game.answer(line) }
+  expect game.kept(:first_waltz) is some(kept) and kept.shortest != kept.fastest
+
+  _ = game.answer("seed 7")
+  expect game.answer("recall {each(Measure.all).name}") == answer_to([sound])
+}
+
+test "the shortest solution becomes the fastest too, if it's as fast on the new racks" {
+  (seed, steps) = each((overtaking_seed, 3008), (tying_seed, 3000))
+  var game = Game.new(1959)
+  for line in ["request 2", steady, "run", "clear", padded, "run"] { _ = game.answer(line) }
+  expect game.answer("recall fastest") == answer_to([padded])
+
+  _ = game.answer("seed {seed}")
+  expect game.best(:first_waltz) == Score { cards: 5, steps }
+  expect game.answer("recall fastest") == answer_to([steady])
 }

@@ -11,6 +11,17 @@ pub const look = "jump look; on: right; look: jump on unless last; swap; play"
 pub const unrolled =
   "jump done if last; on: right; jump done if last; right; jump on unless last; done: swap; play"
 
+// Three solutions to the second request, from the shortest to the longest. `padded` is faster than
+// `steady` on nearly every seed. `hasty` looks at only eight slots, so it passes seed 0's racks,
+// where it's the fastest, and fails seed 7's.
+pub const steady = "jump look; on: right; look: jump on unless waltz; swap; play"
+pub const padded = "top: jump done if waltz; right; jump top; done: swap; play; play"
+pub const hasty = "{"jump done if waltz; right; ".repeat(7)}done: swap; play"
+
+// On these seeds, `steady` takes fewer steps than `padded`, and just as many.
+pub const overtaking_seed = 6577
+pub const tying_seed = 48148
+
 // Leaves out each record that's as sad as an earlier one.
 pub fn rack_from(first: Record, others: [Record]) -> Rack {
   var rack: List<Record> = [first]

@@ -38,6 +38,36 @@ test "the seed decides the test racks" with scenarios {
   })
 }
 
+test "seed takes the numbers that --seed takes, and deals the same racks" with scenarios {
+  with_tool(() => {
+    number = each(
+      "7",
+      "+7",
+      "007",
+      "-3",
+      "-0",
+      "9223372036854775807",
+      "-9223372036854775808",
+      "-9223372036854775809",
+      "1,000",
+      "1_000",
+      "0x10",
+      "1e3",
+      "7.0",
+      "-",
+    )
+
+    runs = "{walk}\nrun\nrequest 6\nswap; play\nrun\n"
+    by_option = run_command("--seed {number}", input: "seed\n{runs}")
+    by_command = run_command("", input: "seed {number}\nseed\n{runs}")
+    if by_option.exit_code == 0 {
+      expect by_command.stdout.ends_with(by_option.stdout.trim_prefix(run_command("").stdout))
+    } else {
+      expect by_command.stdout.contains("the racks of seed N.\nThe seed is 1959.\n")
+    }
+  })
+}
+
 test "without --save, no file is touched" with scenarios {
   with_tool(() => {
     expect run_command("", input: "{walk}\nrun\n").exit_code == 0

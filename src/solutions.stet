@@ -47,6 +47,11 @@ pub fn Kept.by(self, measure: Measure) -> read Solution {
   }
 }
 
+// The shortest, and then the fastest if that differs.
+pub fn Kept.solutions(self) -> List<Solution> {
+  if @fastest == @shortest { [@shortest] } else { [@shortest, @fastest] }
+}
+
 pub fn Kept.best(self) -> Score {
   claim result.cards == @shortest.cards.size and result.steps == @fastest.steps
 
