@@ -12,7 +12,7 @@ import ./replays { Replay }
 import ./reports { Score }
 import ./requests { Request }
 import ./shrinking { shrink }
-import ./solutions { Kept, Measure, Solution }
+import ./solutions { Dropped, Kept, Measure, Solution }
 import ./wording
 
 // The player's work on one request. `example` is the rack that they last failed on or watched.
@@ -74,11 +74,20 @@ fn Puzzle.keep(edit self, found: Solution) {
 }
 
 // Chooses again among the kept solutions that pass this seed's racks, as reading a save would.
-fn Puzzle.rejudge(edit self, request: Request, seed: Int) {
-  earlier = @kept.take() else return
+fn Puzzle.rejudge(edit self, request: Request, seed: Int) -> List<Dropped> {
+  earlier = @kept.take() else return []
+  var dropped = List<Dropped>()
   for solution in earlier.solutions() {
-    if as_solution(solution.cards, request, seed) is some(found) { @keep(found) }
+    cards = solution.cards
+    if as_solution(cards, request, seed) is some(found) {
+      @keep(found)
+      if @kept?.fastest != found { dropped.push(Dropped { request, cards, reason: :overtaken }) }
+    } else {
+      dropped.push(Dropped { request, cards, reason: :failed })
+    }
   }
+
+  dropped
 }
 
 // Gives a request its saved cards, with nothing to undo.
@@ -154,10 +163,7 @@ fn Game.obey(edit self, command: Command) -> Text? {
       @replay = none
       @request_and_cards()
     }
-    :seed(some(seed)) if seed != @seed => {
-      @change_seed(seed)
-      "Fresh racks! The seed is now {@seed}."
-    }
+    :seed(some(seed)) if seed != @seed => wording.fresh_racks(seed, @change_seed(seed))
     :seed(_) => "The seed is {@seed}."
     :hint => "The bartender leans over.\n  {house.hint(@request)}"
     :help => wording.help()
@@ -198,9 +204,14 @@ fn Game.recall(edit self, measure: Measure) -> Text {
   @change_cards(:replace_all(kept.by(measure).cards))
 }
 
-fn Game.change_seed(edit self, seed: Int) {
-  for request in Request.all { @puzzles[Int(request)].rejudge(request, seed) }
+fn Game.change_seed(edit self, seed: Int) -> List<Dropped> {
+  var dropped = List<Dropped>()
+  for request in Request.all {
+    dropped.append(@puzzles[Int(request)].rejudge(request, seed))
+  }
+
   @seed = seed
+  dropped
 }
 
 fn Game.run(edit self) -> Text {

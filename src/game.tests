@@ -382,7 +382,12 @@ test "a request is no longer solved if its only solution fails the new racks" {
   for line in ["request 2", hasty, "run"] { _ = game.answer(line) }
   expect game.best(:first_waltz) == Score { cards: 16, steps: 2251 }
 
-  _ = game.answer("seed 7")
+  expect game.answer("seed 7") == """
+    Fresh racks! The seed is now 7.
+    A solution to request 2 is no longer kept, since it fails on these racks:
+      {hasty}
+    """
+
   expect game.answer("requests") == answer_to(["requests"])
   expect game.answer("recall shortest") == "You haven't solved this request yet."
   expect game.answer("cards") == answer_to(["request 2", hasty, "cards"])
@@ -396,7 +401,7 @@ test "a solution that passes the new racks takes the place of one that fails the
   for line in ["request 2", sound, "run", "clear", lucky, "run"] { _ = game.answer(line) }
   expect game.kept(:first_waltz) is some(kept) and kept.shortest != kept.fastest
 
-  _ = game.answer("seed 7")
+  expect game.answer("seed 7") is some(answer) and answer.lines()[2..] == ["  {lucky}"]
   expect game.answer("recall {each(Measure.all).name}") == answer_to([sound])
 }
 
@@ -406,7 +411,28 @@ test "the shortest solution becomes the fastest too, if it's as fast on the new 
   for line in ["request 2", steady, "run", "clear", padded, "run"] { _ = game.answer(line) }
   expect game.answer("recall fastest") == answer_to([padded])
 
-  _ = game.answer("seed {seed}")
+  expect game.answer("seed {seed}") == """
+    Fresh racks! The seed is now {seed}.
+    A solution to request 2 is no longer kept, since it isn't the fastest now:
+      {padded}
+    """
+
   expect game.best(:first_waltz) == Score { cards: 5, steps }
   expect game.answer("recall fastest") == answer_to([steady])
+}
+
+test "each solution that's dropped is shown, whatever the current request, and can be typed again" {
+  lucky: List<Text> = ["jump on; on: {hasty}", "{hasty}; play; play"]
+  var game = Game.new(0, :first_waltz)
+  for line in [lucky[0], "run", "clear", lucky[1], "run", "request 1"] { _ = game.answer(line) }
+  before = game
+
+  lines = (game.answer("seed 7") else "").lines()
+  expect lines.size == 5 and game.kept(:first_waltz) is none
+
+  for line in ["seed 0", "request 2", "clear", lines[2], "run", "clear", lines[4], "run"] {
+    _ = game.answer(line)
+  }
+
+  expect game.kept(:first_waltz) == before.kept(:first_waltz)
 }

@@ -1,6 +1,7 @@
 // The two solutions that a request keeps: its shortest and its fastest.
 import ./cards { Card }
 import ./reports { Score }
+import ./requests { Request }
 
 pub type Measure = shortest | fastest
 
@@ -8,6 +9,10 @@ pub type Measure = shortest | fastest
 pub data Solution { cards: List<Card>, steps: Int }
 
 pub fn Solution.score(self) -> Score { Score { cards: @cards.size, steps: @steps } }
+
+// The cards of a solution that was kept until the seed changed.
+pub data Dropped { request: Request, cards: List<Card>, reason: DropReason }
+pub type DropReason = failed | overtaken
 
 spec fn is_shorter(a: Solution, b: Solution) -> Bool {
   a.cards.size < b.cards.size or (a.cards.size == b.cards.size and a.steps < b.steps)

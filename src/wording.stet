@@ -1,11 +1,12 @@
 // The game's words. Each function returns whole lines, with no newline after the last.
 import printf
 import unicode
-import ./cards { BadCard, BadLabel, Card, Sensor }
+import ./cards { BadCard, BadLabel, Card, Sensor, cards_text }
 import ./commands { BadCommand, Verb }
 import ./decks { BadEdit }
 import ./records { BadRack }
 import ./requests { Request }
+import ./solutions { Dropped }
 
 pub const welcome = """
   THE JUKEBOX PICKS HEARTBREAK
@@ -53,6 +54,25 @@ pub fn welcome_back(solved: Int) -> Text {
 
 pub fn request_card(request: Request) -> Text {
   "Request {request.number()}: {request.title}\nPlay {request.wish}."
+}
+
+// The cards are on one line, so that the player can type them again.
+fn no_longer_kept(dropped: Dropped) -> Text {
+  reason = match dropped.reason {
+    :failed => "it fails on these racks"
+    :overtaken => "it isn't the fastest now"
+  }
+
+  """
+    A solution to request {dropped.request.number()} is no longer kept, since {reason}:
+      {cards_text(dropped.cards)}
+    """
+}
+
+pub fn fresh_racks(seed: Int, dropped: [Dropped]) -> Text {
+  var text = "Fresh racks! The seed is now {seed}."
+  for solution in dropped { text.add("\n{no_longer_kept(solution)}") }
+  text
 }
 
 // Lists the cards from the position `from` on.
