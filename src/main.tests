@@ -118,7 +118,7 @@ test "an edited file is left as it was typed until something changes" with scena
   with_tool(() => {
     typed = concat(["\u{feff}SEED 1959  # caf", [0xe9], "\r\nrequest 1\r\n"])
     write_file("bar.txt", typed)
-    looked = run_command("--save bar.txt", input: "cards\nrun\ndance\nquit\n")
+    looked = run_command("--save bar.txt", input: "cards\nrun\ndance\nseed\nseed 1959\nquit\n")
     expect looked.exit_code == 0 and looked.stdout.contains("You've solved 0 of 8 requests.")
     expect read_file_bytes("bar.txt") == typed
     expect run_command("--save bar.txt", input: "play\n").exit_code == 0
@@ -128,6 +128,26 @@ test "an edited file is left as it was typed until something changes" with scena
 
 fn refused(file: Str, reason: Str) -> CommandResult {
   CommandResult { exit_code: 2, stderr: "jukebox: {file}: {reason}\n" }
+}
+
+test "a new seed is saved, and is then the one that --seed has to match" with scenarios {
+  with_tool(() => {
+    rest = "request 3\n1 solution {look}\n3 cards top: swap; top: jump nowhere if sadder\n"
+    write_file("bar.txt", "seed 1959\n{rest}")
+    changed = run_command("--save bar.txt --seed 1959", input: "seed\nseed 7\n")
+    expect changed.exit_code == 0
+      and changed.stdout.ends_with("The seed is 1959.\nFresh racks! The seed is now 7.\n")
+    expect read_file("bar.txt") == "seed 7\n{rest}"
+
+    expect run_command("--save bar.txt --seed 1959", input: "cards\n")
+      == refused("bar.txt", "it was saved with seed 7")
+
+    back = run_command("--save bar.txt", input: "seed\nrequests\nseed 1959\nrequests\n")
+    (before, after) = back.stdout.cut_text("Fresh racks! The seed is now 1959.\n")
+    expect before.contains("The seed is 7.\n") and before.contains("Best: 5 cards, 5,852 steps")
+    expect after is some(list) and list.contains("Best: 5 cards, 5,924 steps")
+    expect back.exit_code == 0 and read_file("bar.txt") == "seed 1959\n{rest}"
+  })
 }
 
 test "a file that can't be resumed is refused, and left as it was" with scenarios {
@@ -222,6 +242,7 @@ const changes: List<(Text, Text)> = [
   (look, "5          play"),
   ("run", "type `request 2`."),
   ("request 3", "the saddest record.\nYou have no cards."),
+  ("seed 7", "The seed is now 7."),
 ]
 
 // The file before those changes, and after each.
@@ -230,6 +251,7 @@ const stages: List<Text> = [
   "seed 1959\nrequest 1\n1 cards {look}\n",
   "seed 1959\nrequest 1\n1 cards {look}\n1 solution {look}\n",
   "seed 1959\nrequest 3\n1 cards {look}\n1 solution {look}\n",
+  "seed 7\nrequest 3\n1 cards {look}\n1 solution {look}\n",
 ]
 
 fn was_answered_without_warning(ending: Str, output: Str) -> Bool {

@@ -1,4 +1,4 @@
-import ./helpers { look, unrolled, walk }
+import ./helpers { hasty, look, overtaking_seed, padded, steady, tying_seed, unrolled, walk }
 
 fn played(seed: Int, lines: [Str]) -> Game {
   var game = Game.new(seed)
@@ -90,7 +90,7 @@ test "a seed that's asked for has to be the saved one" {
   expect resume("seed 7\nrequest 1\n", 1959) fails BadSave.other_seed(7)
 }
 
-type Move = add(Card) | solve(Way) | choose(Request) | type_line(Typed)
+type Move = add(Card) | solve(Way) | choose(Request) | type_line(Typed) | change_seed(Int)
 
 table Way | request: Request | cards: Str {
   slow    | :last_record     | walk
@@ -118,12 +118,11 @@ fn Move.lines(self) -> List<Text> {
     :solve(way) => ["request {way.request.number()}", "clear", way.cards, "run"]
     :choose(request) => ["request {request.number()}"]
     :type_line(typed) => [typed.line]
+    :change_seed(seed) => ["seed {seed}"]
   }
 }
 
-test "any game comes back as it was left" (seed: Int, moves: FewMoves) {
-  var left = Game.new(seed)
-  for line in moves.flat_map(move => move.lines()) { _ = left.answer(line) }
+fn expect_to_come_back(take left: Game, seed: Int) {
   var back = resume(save_text(left), none)
   expect back.seed == seed and back.request == left.request
   expect Request.all.all(
@@ -131,6 +130,25 @@ test "any game comes back as it was left" (seed: Int, moves: FewMoves) {
       and back.kept(request) == left.kept(request)
   )
   expect back.answer("requests") == left.answer("requests")
+}
+
+test "any game comes back as it was left" (first_seed: Int, moves: FewMoves) {
+  var left = Game.new(first_seed), seed = first_seed
+  for move in moves {
+    for line in move.lines() { _ = left.answer(line) }
+    if move is :change_seed(named) { seed = named }
+  }
+
+  expect_to_come_back(left, seed)
+}
+
+// Random seeds and cards would hardly ever drop one.
+test "a game comes back as it was left, whichever solutions a new seed drops" {
+  first = each(steady, padded, hasty)
+  second = each(padded, hasty)
+  seed = each(2, 7, overtaking_seed, tying_seed)
+  left = played(0, ["request 2", first, "run", "clear", second, "run", "seed {seed}"])
+  expect_to_come_back(left, seed)
 }
 
 test "no text crashes the reader" (text: Text) {

@@ -39,3 +39,8 @@ grep -qxF "1 cards $slow" slow.txt || complain "Ctrl-C lost the cards"
 printf 'recall fastest\nrequests\n' | timeout 30 "$PROGRAM" --save long.txt > out
 grep -qF 'Best: 400005 cards, 5,924 steps' out || complain "$(tail -n 20 out)"
 [ "$(grep -c 'c399999: jump c399999$' long.txt)" = 2 ] || complain "the long deck wasn't saved"
+
+# It comes along to a new seed.
+printf 'seed 7\nrequests\n' | timeout 30 "$PROGRAM" --save long.txt > out
+grep -qF 'Best: 400005 cards, 5,852 steps' out || complain "$(tail -n 20 out)"
+[ "$(head -n 1 long.txt)" = 'seed 7' ] || complain "the new seed wasn't saved"
