@@ -45,6 +45,38 @@ spec fn is_true_solution(solution: Solution, request: Request, seed: Int) -> Boo
     and solution.steps == steps_over(program, deal(request, seed))
 }
 
+// The games differ in nothing but their seeds and kept solutions.
+spec fn is_same_work(a: Game, b: Game) -> Bool {
+  a.request == b.request
+    and a.replay == b.replay
+    and a.is_over == b.is_over
+    and every request: Request {
+      a.puzzles[Int(request)].deck == b.puzzles[Int(request)].deck
+        and a.puzzles[Int(request)].example == b.puzzles[Int(request)].example
+    }
+}
+
+spec fn is_kept(cards: [Card], kept: Kept?) -> Bool {
+  kept is some(both) and (both.shortest.cards == cards or both.fastest.cards == cards)
+}
+
+spec fn is_kept_or_listed(cards: [Card], kept: Kept?, dropped: [Dropped]) -> Bool {
+  is_kept(cards, kept) or any one in dropped { one.cards == cards }
+}
+
+// Each solution that passes this seed's racks is still kept, unless a shorter one is as fast.
+spec fn came_along(before: Kept?, after: Kept?, request: Request, seed: Int) -> Bool {
+  before is not some(earlier) or every measure: Measure {
+    cards = earlier.by(measure).cards
+    if passes(cards, request, seed) and not is_kept(cards, after) {
+      after is some(kept)
+        and kept.fastest.cards.size < cards.size
+        and link(cards) returns program
+        and kept.fastest.steps <= steps_over(program, deal(request, seed))
+    }
+  }
+}
+
 // Judges the cards as `run` would, and returns none if they don't pass.
 fn as_solution(take cards: List<Card>, request: Request, seed: Int) -> Solution? {
   claim (result is not none) == passes(old cards, request, seed)
@@ -75,6 +107,16 @@ fn Puzzle.keep(edit self, found: Solution) {
 
 // Chooses again among the kept solutions that pass this seed's racks, as reading a save would.
 fn Puzzle.rejudge(edit self, request: Request, seed: Int) -> List<Dropped> {
+  claim @deck == old @deck and @example == old @example
+  claim if @kept is some(kept) {
+    is_true_solution(kept.shortest, request, seed) and is_true_solution(kept.fastest, request, seed)
+  }
+
+  claim came_along(old @kept, @kept, request, seed)
+  claim if old @kept is some(had) {
+    every measure: Measure { is_kept_or_listed(had.by(measure).cards, @kept, result) }
+  }
+
   earlier = @kept.take() else return []
   var dropped = List<Dropped>()
   for solution in earlier.solutions() {
@@ -119,6 +161,16 @@ pub fn Game.answer(edit self, line: Str) -> Text? {
     @seed == seed
   } else {
     @seed == old @seed
+  }
+
+  claim if parse_command(line) returns :seed(_) {
+    is_same_work(self, old self)
+      and result is some(text)
+      and if @seed == old @seed {
+        self == old self and text == "The seed is {@seed}."
+      } else {
+        text.starts_with("Fresh racks! The seed is now {@seed}.")
+      }
   }
 
   claim before Game.run(game) { game == old self }
@@ -205,6 +257,20 @@ fn Game.recall(edit self, measure: Measure) -> Text {
 }
 
 fn Game.change_seed(edit self, seed: Int) -> List<Dropped> {
+  claim @seed == seed and is_same_work(self, old self)
+  claim every request: Request {
+    came_along((old self).kept(request), @kept(request), request, seed)
+  }
+
+  // No solution is lost without a word.
+  claim every request: Request {
+    if (old self).kept(request) is some(earlier) {
+      every measure: Measure {
+        is_kept_or_listed(earlier.by(measure).cards, @kept(request), result)
+      }
+    }
+  }
+
   var dropped = List<Dropped>()
   for request in Request.all {
     dropped.append(@puzzles[Int(request)].rejudge(request, seed))
@@ -248,6 +314,10 @@ fn Game.run(edit self) -> Text {
   claim before reports.success(yours, _) {
     yours.cards == cards.size and yours.steps == steps_over(link(cards), batch)
   }
+
+  // The house is judged on the same racks.
+  claim before house.score(judged, dealt) { judged == asked and dealt == batch }
+  claim before reports.success(_, theirs) { last house.score returned scored and theirs == scored }
 
   claim before reports.failure(card_count, failures, smallest) {
     card_count == cards.size
