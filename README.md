@@ -53,6 +53,12 @@ Each `solution` is judged afresh. A file with a mistake in it is refused, with t
 
 Don't edit, replace or delete the file during a sitting. That isn't supported, and the sitting may overwrite what's there.
 
+## Changing the seed
+
+Steps can be compared only on the same racks. `seed` shows the seed, and `seed 7` gives every request the racks that `--seed 7` deals. Your cards stay as they are, and `undo` doesn't take the change back. With `--save`, the new seed is saved, and is then the one that `--seed` has to match.
+
+Kept solutions come along, and `requests` lists their steps on the new racks. But a solution is dropped if it fails on them, and so is your fastest if your shortest is now at least as fast. The answer then shows its cards on one line. Going back to the old seed doesn't restore it, so copy that line if you want it.
+
 ## What's proved
 These hold for any cards, any rack and any seed.
 
@@ -62,19 +68,24 @@ The machine:
 - A run that's judged endless has repeated a state exactly, and would never stop. A run that's judged to have stopped did so in that way.
 
 The `run` command:
-- It always comes to an end. It judges the current request's cards on all 500 of that request's racks, and each rack has the requested record in it.
+- It always comes to an end. It judges the current request's cards on all 500 of that request's racks, and each rack has the requested record in it. The house's score beside yours is for the same racks.
 - It refuses the cards exactly when a label is repeated or missing. Otherwise each jump goes to the card with its label.
 - Cards are judged a solution exactly when they play the requested record on every test rack. The record that the judge wants is the one that the request describes.
 - Your card count, total steps and count of failures are the true ones, and the failure that's shrunk is the first.
 - A shrunken rack is no larger, has the requested record in it, and still makes the cards fail. The run and the wanted record that go with it are its own. It's an endless loop exactly when the rack that it came from was.
 - If the cards loop on any test rack, the report says "endless loop".
-- During play, a best score changes only when `run` finds a solution to that request. It keeps the fewest cards and the fewest steps.
+- During play, a best score changes only when the seed does, or when `run` finds a solution to that request. `run` keeps the fewest cards and the fewest steps.
 
 Kept solutions and saving:
 - However the save file was edited, every kept solution solves its request on this game's racks, and a request has a best score only if it has one. Cards that are read as a saved solution are accepted exactly when `run` would pass them.
 - Recalled cards solve the request. The shortest has the best score's cards, and the fastest has its steps.
 - Choosing between a kept solution and a new one follows the rules for shortest, fastest and ties. Choosing afresh from the two that were kept gives the same two.
 - With `--save`, an answer ends with the warning unless the game as it stands is the one that was last saved, or the one that the sitting began with. What a save does on the disk is only tested.
+
+The `seed` command:
+- The seed that it tells you is the one that `run` then deals from, for your cards and the house's. No other command changes it.
+- It never changes the current request, a replay, or any request's cards, undo history or rack for `watch`. Alone, or with the seed that's in use, it changes nothing.
+- A kept solution that passes the new racks is still kept, unless a shorter one is at least as fast on them. Any that isn't kept is listed as dropped. Printing that list is only tested.
 
 The rest:
 - Every request can be solved: the house's cards play the requested record on any rack that has it.
@@ -83,7 +94,7 @@ The rest:
 
 ## Where the proofs stop
 - They take as given what each card and sensor does, apart from keeping the records.
-- They begin once your line has been read as a command. They end where the numbers and racks are handed over to be put into words, apart from the words for a loop.
+- They begin once your line has been read as a command. They end where the numbers and racks are handed over to be put into words, apart from the words for a loop and for the seed.
 - They say that every run ends, but not that it ends soon. Ten cards that are chosen to shuffle a rack for as long as they can will keep `run` busy for half a minute.
 - They don't say which racks a seed deals, or that those are varied.
 - They don't rule out every crash. It's checked at run time, and not proved, that counts of steps fit in 64 bits, that shrinking makes only valid racks, and that edits and printing stay within their lists.
@@ -94,7 +105,9 @@ The rest:
 - That a seed always deals the same racks. Every request's batch is pinned by a checksum for six seeds, and the house's scores for two.
 - That a shrunken rack is small, and that it's the one that `watch` then shows.
 - That `request` goes to the request that you name, and that each request keeps its own cards.
-- That the house's score beside yours is for the same racks, and that `requests` lists your true best scores.
+- That `requests` lists your true best scores.
+- That `seed N` and `--seed N` take the same numbers, and read them as the same seed.
+- That `seed` shows just the solutions that it dropped, each with the right reason.
 - That `run` keeps the very cards that you typed, and that `recall` brings them back with their labels.
 - That a saved game reads back exactly as it was left, on generated games. The reading of an edited file, the refusals, and the count in "Welcome back".
 - That the save file still opens, with every change that had no warning, after a kill, a power cut or a failing disk. That's simulated at each file operation, and tried with real kills.
