@@ -64,38 +64,39 @@ These hold for any cards, any rack and any seed.
 
 The machine:
 - The arm never copies or loses a record, however long it runs.
-- Every run ends, at the very step where the machine stops or first repeats a state. Finding that step takes at most five times as many steps.
-- A run that's judged endless has repeated a state exactly, and would never stop. A run that's judged to have stopped did so in that way.
+- On each rack, steps are counted until the machine stops or first repeats a state, and one of those always happens. The game finds that point in at most five times as many steps.
+- Cards that are judged to loop have repeated a state exactly, and would never stop. Cards that are judged to stop do stop, in the way that was found.
 
 The `run` command:
 - It always comes to an end. It judges the current request's cards on all 500 of that request's racks, and each rack has the requested record in it. The house's score beside yours is for the same racks.
 - It refuses the cards exactly when a label is repeated or missing. Otherwise each jump goes to the card with its label.
 - Cards are judged a solution exactly when they play the requested record on every test rack. The record that the judge wants is the one that the request describes.
 - Your card count, total steps and count of failures are the true ones, and the failure that's shrunk is the first.
-- A shrunken rack is no larger, has the requested record in it, and still makes the cards fail. The run and the wanted record that go with it are its own. It's an endless loop exactly when the rack that it came from was.
+- A shrunken rack is no larger, has the requested record in it, and still makes the cards fail. The ending and the wanted record that go with it are right for that rack. The cards loop on it exactly when they looped on the rack that it came from.
 - If the cards loop on any test rack, the report says "endless loop".
 - During play, a best score changes only when the seed does, or when `run` finds a solution to that request. `run` keeps the fewest cards and the fewest steps.
 
 Kept solutions and saving:
 - However the save file was edited, every kept solution solves its request on this game's racks, and a request has a best score only if it has one. Cards that are read as a saved solution are accepted exactly when `run` would pass them.
 - Recalled cards solve the request. The shortest has the best score's cards, and the fastest has its steps.
-- Choosing between a kept solution and a new one follows the rules for shortest, fastest and ties. Choosing afresh from the two that were kept gives the same two.
-- With `--save`, an answer ends with the warning unless the game as it stands is the one that was last saved, or the one that the sitting began with. What a save does on the disk is only tested.
+- When a new solution is compared with the kept ones, fewer cards make the shortest and fewer steps make the fastest. The other number breaks a tie, and a full tie keeps the earlier solution.
+- With `--save`, whenever the text to be saved changes, it's saved before you're answered, or else the answer ends with `Couldn't save your game.` It's only tested that this text has all your cards, solutions, request and seed, and that it reaches the disk and reads back.
 
 The `seed` command:
 - The seed that it tells you is the one that `run` then deals from, for your cards and the house's. No other command changes it.
 - It never changes the current request, a replay, or any request's cards, undo history or rack for `watch`. Alone, or with the seed that's in use, it changes nothing.
-- A kept solution that passes the new racks is still kept, unless a shorter one is at least as fast on them. Any that isn't kept is listed as dropped. Printing that list is only tested.
+- A kept solution that passes the new racks is still kept, unless a shorter one is at least as fast on them. Any that isn't kept goes on a list of dropped solutions. That you're shown this list is only tested.
 
 The rest:
 - Every request can be solved: the house's cards play the requested record on any rack that has it.
-- A replay that `watch` starts is of the current cards, and its machine is the true one at every step.
+- A replay starts with your current cards, and follows them exactly at every step.
 - An edit that's refused leaves the cards as they were.
 
 ## Where the proofs stop
 - They take as given what each card and sensor does, apart from keeping the records.
 - They begin once your line has been read as a command. They end where the numbers and racks are handed over to be put into words, apart from the words for a loop and for the seed.
-- They say that every run ends, but not that it ends soon. Ten cards that are chosen to shuffle a rack for as long as they can will keep `run` busy for half a minute.
+- They don't say that `recall` brings back the solution that you asked for, or that `watch` shows the rack that you named. Both are only tested.
+- They say that judging ends, but not that it ends soon. Ten cards that are built to keep shuffling a rack can hold up `run` for half a minute, and more cards for longer. Opening a saved game and changing the seed judge solutions too, and can be held up in the same way.
 - They don't say which racks a seed deals, or that those are varied.
 - They don't rule out every crash. It's checked at run time, and not proved, that counts of steps fit in 64 bits, that shrinking makes only valid racks, and that edits and printing stay within their lists.
 
