@@ -4,7 +4,7 @@ import server/scenarios {
   set_disk_fault, start_command, write_file,
 }
 import tasks
-import ./helpers { look, walk }
+import ./helpers { look, steady, walk }
 import ./wording { welcome }
 
 fn with_tool(scene: fn()) { scenarios.run(main, autostart: false, scene) }
@@ -203,6 +203,33 @@ test "a second sitting is refused, until the first is killed" with scenarios {
     first.signal(:kill)
     _ = first.wait_for_exit(1s)
     expect run_command("--save bar.txt").stdout.ends_with("  1          swap\n  2          play\n")
+  })
+}
+
+test "a second sitting is refused after a save that failed once its file was in place"
+    with scenarios {
+  with_tool(() => {
+    first = start_command("--save bar.txt")
+    tell(first, "swap", "1          swap")
+
+    // Each save meets a fault one call later than the last, until one fails with the file replaced.
+    var calls = 0
+    loop {
+      before = read_file("bar.txt")
+      main_host().edit_disk(disk => { disk.failing_calls = [calls] })
+      first.type_text("play\n")
+      expect becomes_true(1s, () => first.stdout().count("  play\n") > calls)
+      has_failed = first.stdout().ends_with("Couldn't save your game.\n")
+      if has_failed and read_file("bar.txt") != before { break }
+      calls += 1
+      expect calls < 100
+    }
+
+    expect run_command("--save bar.txt", input: "request 2\n{steady}\nrun\n")
+      == refused("bar.txt", "another sitting is using it")
+
+    tell(first, "quit", "Get home safe.")
+    expect first.wait_for_exit(1s) == 0
   })
 }
 
