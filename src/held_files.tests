@@ -63,6 +63,38 @@ test "a save that fails at any point leaves a whole file, which is still held" {
   expect io.read_text("bar.txt") == "newer"
 }
 
+// A save makes fewer calls than this, so failing each of these in turn leaves none out.
+const call_limit = 32
+
+test "a save's calls are within the limit" {
+  var held = holding("old")
+  Fs.failing_calls = [call_limit]
+  held.save("new")
+  expect not Fs.failing_calls.is_empty()
+}
+
+test "whichever calls fail, in one save and in the next, the file is whole and still held" {
+  var held = holding("old")
+  keeps_failing = each(false, true)
+  for text in ["new", "newer"] {
+    before = io.read_text("bar.txt")
+    Fs.failing_calls = [each(0..=call_limit)]
+    if keeps_failing { Fs.failing_calls += List.filled(call_limit, 0) }
+    var is_saved = true
+    held.save(text) catch _ { is_saved = false }
+    Fs.failing_calls = []
+
+    after = io.read_text("bar.txt")
+    expect after == text or (after == before and not is_saved)
+    expect HeldFile.open("bar.txt") fails io.Error { reason: :busy, .. }
+  }
+
+  held.save("newest")
+  expect io.read_text("bar.txt") == "newest" and io.list_names(".") == ["bar.txt"]
+  expect HeldFile.open("bar.txt") fails io.Error { reason: :busy, .. }
+  expect Fs.open_count() == 1
+}
+
 test "a file that's been replaced or removed is taken back, but not from another sitting" {
   var held = holding("mine")
   if each(true, false) { io.save("bar.txt", "edited") } else { io.remove("bar.txt") }
