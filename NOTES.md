@@ -15,6 +15,7 @@
 9. Whenever the game is killed, the save file still opens, with every change that I saw answered without a warning.
 10. Once I'm told that the seed is N, `run` judges my cards and the house's on exactly the racks that `--seed N` deals.
 11. Changing the seed never changes the cards that I'm working on, in any request.
+12. While my sitting is alive, no other gets its save file, however a save has failed.
 
 ## Other rules
 - A request is about the rack as it stood before the arm moved.

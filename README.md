@@ -112,6 +112,6 @@ The rest:
 - That `run` keeps the very cards that you typed, and that `recall` brings them back with their labels.
 - That a saved game reads back exactly as it was left, on generated games. The reading of an edited file, the refusals, and the count in "Welcome back".
 - That the save file still opens, with every change that had no warning, after a kill, a power cut or a failing disk. That's simulated at each file operation, and tried with real kills.
-- That a second sitting is refused, even one that starts at the same moment or comes by a link.
+- That a second sitting is refused, even one that starts at the same moment or comes by a link, and whichever step of a save has failed.
 - That reading, editing and checking the labels of a long deck is quick.
 - The reading of what you type, the edits and undo, the exit codes, and all else that's printed, including the rows of `watch`.

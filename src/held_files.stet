@@ -1,15 +1,23 @@
 // A file that one sitting has to itself, and that's always either its old text or its new.
 //
 // A sitting holds a file by a lock, which the system drops if the sitting is killed. A save puts a
-// new file in the old one's place, so it locks the new file first. The locks are shared ones, since
-// that takes two handles for a moment, and since a file that can only be read allows no other kind.
-import file_changes { SaveOptions }
+// new file in the old one's place, so it locks the new file first, and then keeps that very handle,
+// since opening another could fail. That rules out std's saves, which close theirs. The locks are
+// shared ones, since a file that can only be read allows no other kind.
 import file_details
 import io
 import system { OpenFile }
 import tasks
 
-pub type HeldFile { path: Path, locked: io.File, was_missing: Bool }
+// A file that began as a draft needs its folder to stay open for as long as it does.
+type Locked { file: io.File, folder: OpenFile? = none }
+
+pub type HeldFile {
+  path: Path,
+  locked: Locked,
+  in_doubt: Locked? = none,  // a draft whose rename failed, and which may have the name even so
+  was_missing: Bool,
+}
 
 // Two sittings that start together may each see the other's lock, so they step back and try again.
 const lock_tries = 3
@@ -50,36 +58,79 @@ fn create_if_missing(path: Path) -> Bool {
 // Fails with :busy if another sitting holds the file.
 pub fn HeldFile.open(take path: Path) -> HeldFile {
   was_missing = create_if_missing(path)
-  HeldFile { locked: open_alone(path), path, was_missing }
+  HeldFile { locked: Locked { file: open_alone(path) }, path, was_missing }
 }
 
-pub fn HeldFile.read(self) -> List<u8> { @locked.read_all() }
+pub fn HeldFile.read(self) -> List<u8> { @locked.file.read_all() }
 
 // Takes back the file that `open` created, if it did.
 pub fn HeldFile.abandon(take self) {
   if @was_missing { io.remove(file_details.resolve_link(@path)) }
 }
 
-pub fn HeldFile.save(edit self, text: Str) {
-  path = @path
+// Opens the folder that the target is in. It has to be readable, or a rename couldn't be synced.
+fn open_folder(target: Path) -> OpenFile {
+  folder = match Disk.open_to_change(:path(target)) {
+    :ok(opened) => opened
+    :failed(reason) => fail io.error(target, reason)
+  }
+
+  if FileControl.reopen(folder) is :failed(reason) { fail io.error(target, reason) }
+  folder
+}
+
+// Writes the text to a hidden file beside the target, ready to take its place.
+fn write_draft(target: Path, text: Str) -> Locked {
+  name = target.name() else fail io.error(target, :invalid)
+  folder = open_folder(target)
+  file = match Disk.draft(folder, name.bytes, :writable, 0o666) {
+    :ok(opened) => io.File.of(opened, target.display())
+    :failed(reason) => fail io.error(target, reason)
+  }
+
+  {
+    set_lock(target, file.handle, :shared)
+    file.write_at(0, text)
+    file.sync()
+  } catch e {
+    _ = Disk.unlink(file.handle)  // If this fails too, the next save removes it.
+    fail e
+  }
+
+  Locked { file, folder }
+}
+
+// Renames the draft to its target, and leaves it open.
+fn publish(draft: io.File) {
+  match Disk.publish(draft.handle, even_if_canceled: true, stays_open: true) {
+    :done => {}
+    :failed(reason) => fail draft.error(reason)
+    else => fail draft.error(:other)
+  }
+}
+
+// Makes `locked` the file that has the name now, and lets go of nothing until that's known.
+fn HeldFile.follow_name(edit self) {
+  has_name = @in_doubt is some(draft) and is_named(@path, draft.file)
+  if @in_doubt.take() is some(draft) and has_name { @locked = draft }
 
   // If an editor has replaced the file or removed it, another sitting may have it by now.
-  if not is_named(path, @locked) { self = HeldFile.open(path) }
+  if not is_named(@path, @locked.file) { self = HeldFile.open(@path) }
+}
 
-  options = SaveOptions { mode: 0o666 }
-  file_details.with_parent(file_details.resolve_link(path), (folder, name) => {
-    file_changes.with_uncommitted_file_in(folder, name, options, pending => {
-      set_lock(path, pending.file, :shared)
-      pending.file.write_at(0, text)
-      pending.file.sync()
-      pending.commit_unsynced()
+pub fn HeldFile.save(edit self, text: Str) {
+  @follow_name()
+  target = file_details.resolve_link(@path)
+  draft = write_draft(target, text)
+  publish(draft.file) catch e {
+    _ = Disk.unlink(draft.file.handle)  // This removes only its hidden name, if it still has that.
+    @in_doubt = draft
+    fail e
+  }
 
-      // The pending file is about to be closed, so another handle takes over its lock. That comes
-      // before the new name is synced, so that the file is still held if the sync fails.
-      saved = io.open(path)
-      set_lock(path, saved.handle, :shared)
-      @locked = saved
-      pending.commit()
-    })
-  })
+  @locked = draft
+
+  // Some disks can't sync a folder, and make a name last by syncing its file.
+  @locked.file.sync()
+  io.sync_parent(target)
 }

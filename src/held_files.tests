@@ -52,6 +52,15 @@ test "a file that can only be read is held, and isn't replaced" {
   expect HeldFile.open("bar.txt") fails io.Error { reason: :busy, .. }
 }
 
+test "a file isn't replaced in a folder that can't be read, and so can't be synced" {
+  io.make_folders("drop")
+  io.save("drop/bar.txt", "mine")
+  file_details.chmod("drop", 0o300)
+  var held = HeldFile.open("drop/bar.txt")
+  expect held.save("new") fails io.Error { reason: :denied, .. }
+  expect io.read_text("drop/bar.txt") == "mine"
+}
+
 test "a save that fails at any point leaves a whole file, which is still held" {
   var held = holding("old")
   Fs.failing_changes = [each(0..12)]
@@ -75,6 +84,7 @@ test "a save's calls are within the limit" {
 
 test "whichever calls fail, in one save and in the next, the file is whole and still held" {
   var held = holding("old")
+  handles = Fs.open_count()
   keeps_failing = each(false, true)
   for text in ["new", "newer"] {
     before = io.read_text("bar.txt")
@@ -92,7 +102,24 @@ test "whichever calls fail, in one save and in the next, the file is whole and s
   held.save("newest")
   expect io.read_text("bar.txt") == "newest" and io.list_names(".") == ["bar.txt"]
   expect HeldFile.open("bar.txt") fails io.Error { reason: :busy, .. }
-  expect Fs.open_count() == 1
+  expect Fs.open_count() == handles
+}
+
+test "a file is still held after a rename that was made, though it was said to fail" {
+  var held = holding("old")
+  Disk.publish.answer_next(each(:failed(:other), :timed_out))
+  Disk.unlink.answer_next(:failed(:missing))
+  expect held.save("new") fails io.Error { .. }
+  [draft, "bar.txt"] = io.list_names(".") else panic("the draft is left")
+  io.rename("./{draft}", "bar.txt")
+  expect HeldFile.open("bar.txt") fails io.Error { reason: :busy, .. }
+
+  Fs.failing_calls = [each(0..=call_limit)]
+  held.save("newer") catch _ {}
+  Fs.failing_calls = []
+  expect HeldFile.open("bar.txt") fails io.Error { reason: :busy, .. }
+  held.save("newest")
+  expect io.read_text("bar.txt") == "newest"
 }
 
 test "a file that's been replaced or removed is taken back, but not from another sitting" {
