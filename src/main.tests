@@ -150,6 +150,33 @@ test "a new seed is saved, and is then the one that --seed has to match" with sc
   })
 }
 
+test "a solution that a new seed drops stays in the file as a comment, which solves nothing"
+    with scenarios {
+  with_tool(() => {
+    cards = "{"jump d if waltz; right; ".repeat(7)}d: swap; play"
+    dropping = "{cards}\nrun\nclear\nseed 7\n"
+    dropped = """
+      Fresh racks! The seed is now 7.
+      A solution to request 2 is no longer kept, since it fails on these racks:
+        {cards}
+      """
+
+    input = "request 2\n{dropping}seed 0\nrecall shortest\n"
+    first = run_command("--save bar.txt --seed 0", input: input)
+    expect first.exit_code == 0
+      and first.stdout.ends_with(
+        "{dropped}\nFresh racks! The seed is now 0.\nYou haven't solved this request yet.\n"
+      )
+    expect read_file("bar.txt") == "seed 0\nrequest 2\n# 2 solution {cards}\n"
+
+    // Dropping it again adds no second comment.
+    second = run_command("--save bar.txt", input: "requests\n{dropping}")
+    expect second.stdout.contains("You've solved 0 of 8") and not second.stdout.contains("Best:")
+    expect second.exit_code == 0 and second.stdout.ends_with("{dropped}\n")
+    expect read_file("bar.txt") == "seed 7\nrequest 2\n# 2 solution {cards}\n"
+  })
+}
+
 test "a file that can't be resumed is refused, and left as it was" with scenarios {
   with_tool(() => {
     (text, reason): (Text, Str) = each(
