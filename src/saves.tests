@@ -151,6 +151,51 @@ test "a game comes back as it was left, whichever solutions a new seed drops" {
   expect_to_come_back(left, seed)
 }
 
+fn solutions_in(text: Str) -> List<Str> {
+  text.lines().filter(line => line.words().get(1) == "solution")
+}
+
+fn comments_in(text: Str) -> List<Text> {
+  text.lines().filter(line => line.starts_with("#")).map(line => copy line)
+}
+
+// Each of these solves the second request on seed 0, and on some or all of the seeds below.
+const waltzes: List<Text> = [
+  steady,
+  padded,
+  hasty,
+  "jump on; on: {hasty}",
+  "{hasty}; play; play",
+  "jump done if waltz; right; {hasty}",
+]
+
+const telling_seeds: List<Int> = [0, 2, 7, overtaking_seed, tying_seed]
+
+type WaltzAt = Int where 0 <= it < waltzes.size
+type SeedAt = Int where 0 <= it < telling_seeds.size
+data Round { first: WaltzAt, second: WaltzAt, seed: SeedAt }
+type FewRounds = List<Round> where it.size <= 5
+
+test "a solution leaves the file's own lines at a new seed only to be a comment" (
+  rounds: FewRounds,
+) {
+  var game = Game.new(0, :first_waltz), comments = List<Text>()
+  for round in rounds {
+    for at in [round.first, round.second] {
+      for line in ["clear", waltzes[at], "run", "clear"] { _ = game.answer(line) }
+    }
+
+    before = save_text(game)
+    _ = game.answer("seed {telling_seeds[round.seed]}")
+    after = save_text(game)
+    for line in solutions_in(before) {
+      if not solutions_in(after).has(line) { comments.push_unique("# {line}") }
+    }
+
+    expect comments_in(after) == comments
+  }
+}
+
 test "no text crashes the reader" (text: Text) {
   start = each("", "seed 1\n", "seed 1\nrequest 1\n", "seed 1\nrequest 1\n1 solution ")
   _ = resume("{start}{text}", none) catch _ { Game.new(0) }
