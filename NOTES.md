@@ -1,7 +1,7 @@
 # Notes
 
 ## Open questions
-- What should `seed N` do with a kept solution that can't come along? Cards can pass one seed's 500 racks and fail another's, and the fastest on one seed may be no faster than the shortest on another. Keeping them would break rules 7 to 9. Here the seed changes, and the answer goes on to say which solution is no longer kept and why, with its cards on one line, to be typed again. Going back to the old seed doesn't bring it back. The other ways would be to refuse the seed, or to give the save file a new kind of line for such cards.
+None.
 
 ## Rules that must always hold
 1. The arm never copies or loses a record.
@@ -16,6 +16,7 @@
 10. Once I'm told that the seed is N, `run` judges my cards and the house's on exactly the racks that `--seed N` deals.
 11. Changing the seed never changes the cards that I'm working on, in any request.
 12. While my sitting is alive, no other gets its save file, however a save has failed.
+13. Changing my game's seed never costs my save file a solution's cards.
 
 ## Other rules
 - A request is about the rack as it stood before the arm moved.
@@ -33,6 +34,7 @@
 - Requests can be taken in any order. Each keeps its own cards, undo history and two solutions. The shortest has the fewest cards, and then the fewest steps. The fastest has the fewest steps, and then the fewest cards. A full tie keeps the earlier one. The best score is the shortest's cards and the fastest's steps.
 - `recall` is an edit like `replace`, so `undo` passes over one that changed nothing.
 - `seed N` judges each request's kept solutions afresh, the shortest first, as opening a saved game does. It isn't an edit, so `undo` doesn't take it back, and a replay goes on. Naming the seed that's in use only shows it.
+- A solution that `seed N` drops, whether it failed or was overtaken, becomes a comment in the very save that has the new seed, in the order shown. The comment is `# ` and the line that a kept solution would have, and isn't added if it's already there, letter for letter. Comments are never judged, and solve nothing, even back on the old seed.
 - The house's scores are good but not the best possible.
 - `watch` shows 40 steps at a time, gives the ending on its last page, and refuses a rack that doesn't have the requested record. Changing the cards or the request ends the replay.
 - Without `--save`, no file is touched. With it, a file that's missing or has only white space starts a new game and is written at once, and every change is saved before its answer is printed. A resumed file is left as it was typed until something changes. If the file is a link, the game is kept where it leads.

@@ -57,7 +57,11 @@ Don't edit, replace or delete the file during a sitting. That isn't supported, a
 
 Steps can be compared only on the same racks. `seed` shows the seed, and `seed 7` gives every request the racks that `--seed 7` deals. Your cards stay as they are, and `undo` doesn't take the change back. With `--save`, the new seed is saved, and is then the one that `--seed` has to match.
 
-Kept solutions come along, and `requests` lists their steps on the new racks. But a solution is dropped if it fails on them, and so is your fastest if your shortest is now at least as fast. The answer then shows its cards on one line. Going back to the old seed doesn't restore it, so copy that line if you want it.
+Kept solutions come along, and `requests` lists their steps on the new racks. But a solution is dropped if it fails on them, and so is your fastest if your shortest is now at least as fast. The answer then shows its cards on one line. With `--save`, they also stay at the end of the file, as a comment:
+
+    # 2 solution top: jump done if waltz; right; jump top; done: swap; play; play
+
+Going back to the old seed doesn't restore a dropped solution. To get it back, first return to a seed whose racks it passes. Then go to its request, `clear`, type its cards and `run`. Or quit, and take the `#` off its line. It's then judged like any other `solution`, so the file is refused if those cards fail on the file's seed.
 
 ## What's proved
 These hold for any cards, any rack and any seed.

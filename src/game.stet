@@ -2,6 +2,7 @@
 import ./batches { deal, sample_rack }
 import ./cards { BadCard, BadLabel, Card, has_good_labels, link }
 import ./commands { BadCommand, Command, parse_command }
+import ./comments { Comments }
 import ./decks { BadEdit, Deck, Edit }
 import ./house
 import ./judging {
@@ -12,7 +13,7 @@ import ./replays { Replay }
 import ./reports { Score }
 import ./requests { Request }
 import ./shrinking { shrink }
-import ./solutions { Dropped, Kept, Measure, Solution }
+import ./solutions { Dropped, Kept, Measure, Solution, solution_comment }
 import ./wording
 
 // The player's work on one request. `example` is the rack that they last failed on or watched.
@@ -22,6 +23,7 @@ pub type Game {
   pub readonly seed: Int,
   pub readonly request: Request,
   puzzles: List<Puzzle>,
+  pub readonly comments: Comments,
   replay: Replay? = none,  // It's dropped when the cards or the request change.
   pub readonly is_over: Bool = false,
 }
@@ -45,7 +47,7 @@ spec fn is_true_solution(solution: Solution, request: Request, seed: Int) -> Boo
     and solution.steps == steps_over(program, deal(request, seed))
 }
 
-// The games differ in nothing but their seeds and kept solutions.
+// The games differ in nothing but their seeds, kept solutions and comments.
 spec fn is_same_work(a: Game, b: Game) -> Bool {
   a.request == b.request
     and a.replay == b.replay
@@ -90,7 +92,8 @@ fn as_solution(take cards: List<Card>, request: Request, seed: Int) -> Solution?
 }
 
 pub fn Game.new(seed: Int, request: Request = :last_record) -> Game {
-  Game { seed, request, puzzles: Request.all.map(_ => Puzzle { deck: Deck.new() }) }
+  puzzles = Request.all.map(_ => Puzzle { deck: Deck.new() })
+  Game { seed, request, puzzles, comments: Comments.new() }
 }
 
 fn Game.puzzle(self) -> edit Puzzle { @puzzles[Int(@request)] }
@@ -274,6 +277,10 @@ fn Game.change_seed(edit self, seed: Int) -> List<Dropped> {
   var dropped = List<Dropped>()
   for request in Request.all {
     dropped.append(@puzzles[Int(request)].rejudge(request, seed))
+  }
+
+  for one in dropped {
+    @comments.add_if_new(solution_comment(one.request, one.cards))
   }
 
   @seed = seed

@@ -3,6 +3,7 @@ import ./cards { Card, cards_text, parse_cards }
 import ./commands { first_word, plain_text, request_numbered }
 import ./game { Game }
 import ./requests { Request }
+import ./solutions { solution_line }
 
 pub table Flaw    | message: LogLine {
   no_seed         | "expected the seed, as in `seed 1959`"
@@ -19,17 +20,17 @@ pub type BadSave = other_seed(saved: Int) | bad_line(number: Int, flaw: Flaw)
 pub fn save_text(game: Game) -> Text {
   var text = "seed {game.seed}\nrequest {game.request.number()}\n"
   for request in Request.all {
-    number = request.number()
     cards = game.cards(request)
-    if not cards.is_empty() { text.add("{number} cards {cards_text(cards)}\n") }
+    if not cards.is_empty() { text.add("{request.number()} cards {cards_text(cards)}\n") }
     if game.kept(request) is some(kept) {
-      text.add("{number} solution {cards_text(kept.shortest.cards)}\n")
+      text.add("{solution_line(request, kept.shortest.cards)}\n")
       if kept.fastest != kept.shortest {
-        text.add("{number} solution {cards_text(kept.fastest.cards)}\n")
+        text.add("{solution_line(request, kept.fastest.cards)}\n")
       }
     }
   }
 
+  for comment in game.comments.lines { text.add("{comment}\n") }
   text
 }
 
