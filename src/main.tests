@@ -4,7 +4,7 @@ import server/scenarios {
   set_disk_fault, start_command, write_file,
 }
 import tasks
-import ./helpers { look, steady, walk }
+import ./helpers { look, overtaking_seed, padded, steady, walk }
 import ./wording { welcome }
 
 fn with_tool(scene: fn()) { scenarios.run(main, autostart: false, scene) }
@@ -174,6 +174,59 @@ test "a solution that a new seed drops stays in the file as a comment, which sol
     expect second.stdout.contains("You've solved 0 of 8") and not second.stdout.contains("Best:")
     expect second.exit_code == 0 and second.stdout.ends_with("{dropped}\n")
     expect read_file("bar.txt") == "seed 7\nrequest 2\n# 2 solution {cards}\n"
+  })
+}
+
+test "a solution that's overtaken follows the file's own comments" with scenarios {
+  with_tool(() => {
+    rest = "request 2\n2 solution {steady}\n2 solution {padded}\n"
+    write_file("bar.txt", "seed 1959  # The usual\n{rest}")
+    ended = run_command("--save bar.txt", input: "seed {overtaking_seed}\nrecall fastest\n")
+    expect ended.exit_code == 0
+      and ended.stdout.contains("it isn't the fastest now:\n  {padded}\n  1          jump look\n")
+    expect read_file("bar.txt") == """
+      seed 6577
+      request 2
+      2 cards {steady}
+      2 solution {steady}
+      # The usual
+      # 2 solution {padded}\n
+      """
+  })
+}
+
+test "a change keeps the file's comments, and a solution that isn't among the best" with scenarios {
+  with_tool(() => {
+    lines: List<Text> = [
+      "# Friday Night",
+      "seed 1959",
+      "",
+      "request 1",
+      "1 Solution {walk.upper_ascii()}  # Try #1 ",
+      "  #3 cards swap;play",
+      "1 solution {look}",
+      "1 solution {look}",
+      "# Friday Night",
+    ]
+
+    write_file("bar.txt", lines.join("\r\n"))
+    expect run_command("--save bar.txt", input: "requests\nrequest 1\nquit\n").exit_code == 0
+    expect read_file("bar.txt") == lines.join("\r\n")
+
+    for input in ["request 2\n", "requests\nrequest 3\nrequest 2\n"] {
+      ended = run_command("--save bar.txt", input: input)
+      expect ended.exit_code == 0 and ended.stdout.contains("You've solved 1 of 8 requests.")
+      expect read_file("bar.txt") == """
+        seed 1959
+        request 2
+        1 solution {look}
+        # Friday Night
+        # Try #1
+        #3 cards swap;play
+        # Friday Night
+        # 1 solution {walk}\n
+        """
+    }
   })
 }
 
