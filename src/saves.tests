@@ -196,6 +196,59 @@ test "a solution leaves the file's own lines at a new seed only to be a comment"
   }
 }
 
+// A line that a player adds to the file. With neither part, it's blank.
+data Added { solution: Way?, in_capitals: Bool, remark: Remark? }
+type Remark = words(Text) | commented_out(Way)
+type FewAdded = List<Added> where it.size <= 12
+
+fn Way.line(self) -> Text { "{@request.number()} solution {@cards}" }
+
+// The comment, on one line and with no white space at its end.
+fn Remark.comment(self) -> Text {
+  match self {
+    :words(words) => "#{words.replace("\n", "")}."
+    :commented_out(way) => "# {way.line()}"
+  }
+}
+
+test "every comment and solution of an edited file outlasts any play" (
+  added: FewAdded,
+  moves: FewMoves,
+) {
+  var text = "seed 1959\nrequest 1\n", comments = List<Text>(), solutions = List<Text>()
+  for line in added {
+    if line.solution is some(way) and way != :wrong {
+      text.add(if line.in_capitals { way.line().upper_ascii() } else { way.line() })
+      solutions.push(way.line())
+    }
+
+    if line.remark is some(remark) {
+      text.add(" {remark.comment()} \t")
+      comments.push(remark.comment())
+    }
+
+    text.add("\n")
+  }
+
+  var game = resume(text, none)
+  opened = save_text(game)
+  for line in solutions {
+    if not solutions_in(opened).has(line) { comments.push_unique("# {line}") }
+  }
+
+  ending = comments.map(comment => "{comment}\n").join("")
+  expect comments_in(opened) == comments and opened.ends_with(ending)
+  expect not opened.contains("\n\n") and save_text(resume(opened, none)) == opened
+
+  for move in moves {
+    for line in move.lines() { _ = game.answer(line) }
+    later = comments_in(save_text(game))
+    expect later.first_items(comments.size) == comments
+    expect later.size == comments.size or move is :change_seed(_)
+    comments = later
+  }
+}
+
 test "no text crashes the reader" (text: Text) {
   start = each("", "seed 1\n", "seed 1\nrequest 1\n", "seed 1\nrequest 1\n1 solution ")
   _ = resume("{start}{text}", none) catch _ { Game.new(0) }
