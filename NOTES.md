@@ -16,7 +16,7 @@ None.
 10. Once I'm told that the seed is N, `run` judges my cards and the house's on exactly the racks that `--seed N` deals.
 11. Changing the seed never changes the cards that I'm working on, in any request.
 12. While my sitting is alive, no other gets its save file, however a save has failed.
-13. Changing my game's seed never costs my save file a solution's cards.
+13. Neither opening my game nor changing its seed ever costs my save file a solution's cards, and no save loses a comment.
 
 ## Other rules
 - A request is about the rack as it stood before the arm moved.
@@ -39,6 +39,8 @@ None.
 - `watch` shows 40 steps at a time, gives the ending on its last page, and refuses a rack that doesn't have the requested record. Changing the cards or the request ends the replay.
 - Without `--save`, no file is touched. With it, a file that's missing or has only white space starts a new game and is written at once, and every change is saved before its answer is printed. A resumed file is left as it was typed until something changes. If the file is a link, the game is kept where it leads.
 - The save file has the seed that's in use, the current request, and then each request's cards, shortest solution and, if that differs, its fastest. Lines after the first two are read in any order, and each `solution` is judged afresh. Scores, undo history and `watch`'s rack aren't saved.
+- Comments are saved after the game's own lines, one to a line: the file's own, in order and with any repeats, then its unkept solutions, in order, and then those that `seed` drops. A comment runs from any line's first `#` to its end, and is kept as typed, less trailing white space, which includes Unicode's. Bytes that aren't UTF-8 become U+FFFD. Blank lines aren't kept, and nor is a comment that's typed during play.
+- A valid `solution` in the file that's neither the shortest nor the fastest becomes a comment, as a dropped one does. A repeat of a kept solution gets none, but with other labels it isn't a repeat. A kept solution that `run` beats gets none.
 - If saving fails, that answer ends with "Couldn't save your game.", and so does each later one until a save works. A blank line has no answer, and tries nothing. A game that's unsaved when it ends tries once more, and says why on standard error if that fails too.
 - A save file is refused, and left as it was, if it can't be read or created, isn't a regular file, is in use by a sitting that's still alive, has another seed than `--seed`, has only comments, or has a bad line. The first bad line is named, and a missing one is numbered as the line after the last. A file that can be read but not written is played, with the warning.
 - The exit code is 0 after `quit` or the end of input, whether or not anything was solved, 2 for a bad option, input that can't be read, a refused save file or a game that ends unsaved, 101 if the output can't be written, and 141 if its pipe is closed.

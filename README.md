@@ -51,6 +51,8 @@ This keeps your request, cards and solutions in bar.txt, and goes on from there 
 
 Each `solution` is judged afresh. A file with a mistake in it is refused, with the line's number, and left as it was. Each change writes the whole file, so pipe in a very long deck on one line, with `;` between its cards.
 
+A `#` begins a comment. Your comments are all kept, in order, but the first change moves them to the end of the file, one to a line, and drops blank lines. A `solution` that's neither the shortest nor the fastest becomes a comment after them. Comments are never judged, and solve nothing. Take the `#` off between sittings to make an ordinary line again.
+
 Don't edit, replace or delete the file during a sitting. That isn't supported, and the sitting may overwrite what's there.
 
 ## Changing the seed

@@ -91,9 +91,13 @@ fn as_solution(take cards: List<Card>, request: Request, seed: Int) -> Solution?
   Solution { cards, steps }
 }
 
-pub fn Game.new(seed: Int, request: Request = :last_record) -> Game {
+pub fn Game.new(
+  seed: Int,
+  request: Request = :last_record,
+  take comments: Comments = Comments.new(),
+) -> Game {
   puzzles = Request.all.map(_ => Puzzle { deck: Deck.new() })
-  Game { seed, request, puzzles, comments: Comments.new() }
+  Game { seed, request, puzzles, comments }
 }
 
 fn Game.puzzle(self) -> edit Puzzle { @puzzles[Int(@request)] }
@@ -149,6 +153,12 @@ pub fn Game.restore_solution(edit self, request: Request, take cards: List<Card>
   found = as_solution(cards, request, @seed) else return false
   @puzzles[Int(request)].keep(found)
   true
+}
+
+// Makes a comment of a saved solution, unless it's one that the request keeps.
+pub fn Game.comment_out_if_unkept(edit self, request: Request, cards: [Card]) {
+  if @kept(request) is some(kept) and kept.has(cards) { return }
+  @comments.add_if_new(solution_comment(request, cards))
 }
 
 pub fn Game.opening(self) -> Text { "{wording.welcome}\n\n{wording.request_card(@request)}" }

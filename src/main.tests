@@ -122,7 +122,7 @@ test "an edited file is left as it was typed until something changes" with scena
     expect looked.exit_code == 0 and looked.stdout.contains("You've solved 0 of 8 requests.")
     expect read_file_bytes("bar.txt") == typed
     expect run_command("--save bar.txt", input: "play\n").exit_code == 0
-    expect read_file("bar.txt") == "seed 1959\nrequest 1\n1 cards play\n"
+    expect read_file("bar.txt") == "seed 1959\nrequest 1\n1 cards play\n# caf\u{fffd}\n"
   })
 }
 

@@ -1,6 +1,7 @@
 // A saved game as text, which the player may edit. So reading one trusts none of it.
 import ./cards { Card, cards_text, parse_cards }
 import ./commands { first_word, plain_text, request_numbered }
+import ./comments { Comments }
 import ./game { Game }
 import ./requests { Request }
 import ./solutions { solution_line }
@@ -52,8 +53,10 @@ fn Line.cards(self, text: Str) -> List<Card> {
   parse_cards(text) catch _ { fail @refusal(:bad_card) }
 }
 
-// Reads a `cards` or `solution` line.
-fn Line.restore(self, edit game: Game) {
+data SavedSolution { request: Request, cards: List<Card> }
+
+// Reads a `cards` or `solution` line, and adds a solution to those that have been read.
+fn Line.restore(self, edit game: Game, edit solutions: List<SavedSolution>) {
   (word, rest) = first_word(@text)
   request = @request(word.to_int() else fail @refusal(:unreadable))
   (kind, listed) = first_word(rest)
@@ -62,8 +65,10 @@ fn Line.restore(self, edit game: Game) {
       if not game.cards(request).is_empty() { fail @refusal(:second_cards) }
       game.restore_cards(request, @cards(listed))
     }
-    "solution" => if not game.restore_solution(request, @cards(listed)) {
-      fail @refusal(:not_a_solution)
+    "solution" => {
+      cards = @cards(listed)
+      if not game.restore_solution(request, cards) { fail @refusal(:not_a_solution) }
+      solutions.push(SavedSolution { request, cards })
     }
     else => fail @refusal(:unreadable)
   }
@@ -84,7 +89,11 @@ pub fn resume(text: Str, asked_seed: Int?) -> Game {
 
   second = lines.get(1) else fail BadSave.bad_line(typed.size + 1, :no_request)
   current = second.number_after("request") else fail second.refusal(:no_request)
-  var game = Game.new(seed, second.request(current))
-  for line in lines[2..] { line.restore(edit game) }
+  var game = Game.new(seed, second.request(current), Comments.of(typed))
+  var solutions = List<SavedSolution>()
+  for line in lines[2..] { line.restore(edit game, edit solutions) }
+
+  // A later line may beat an earlier one, so it's only now known which are kept.
+  for solution in solutions { game.comment_out_if_unkept(solution.request, solution.cards) }
   game
 }

@@ -40,10 +40,62 @@ test "an edited save is read in any order, and its solutions are judged in the f
   ]
 
   var game = resume(lines.join(each("\n", "\r\n")), none)
-  expect save_text(game)
-    == "seed 1959\nrequest 1\n1 cards right; play\n1 solution {tie}\n1 solution {unrolled}\n8 cards left\n"
+  expect save_text(game) == """
+    seed 1959
+    request 1
+    1 cards right; play
+    1 solution {tie}
+    1 solution {unrolled}
+    8 cards left
+    # Friday night
+    # my first
+    # 1 solution {walk}
+    # 1 solution {look}\n
+    """
+
   expect game.answer("undo") == "There's nothing to undo."
   expect game.answer("requests") is some(list) and list.contains("Best: 5 cards, 5,424 steps")
+}
+
+test "the file's comments come first, then its unkept solutions, and then those that seed drops" {
+  lucky: List<Text> = ["jump on; on: {hasty}", "{hasty}; play; play"]
+  lines: List<Text> = [
+    "seed 0",
+    "request 1",
+    "2 solution {lucky[1]}; play",
+    "2 solution {lucky[1]}",
+    "2 solution {lucky[0]}",
+    "1 solution {walk}",
+    "1 solution {look}  # mine",
+  ]
+
+  var game = resume(lines.join("\n"), none)
+  _ = game.answer("seed 7")
+  expect save_text(game) == """
+    seed 7
+    request 1
+    1 solution {look}
+    # mine
+    # 2 solution {lucky[1]}; play
+    # 1 solution {walk}
+    # 2 solution {lucky[0]}
+    # 2 solution {lucky[1]}\n
+    """
+}
+
+test "a saved solution that run beats gets no comment" {
+  var game = resume("seed 7\nrequest 1\n1 solution {walk}\n", none)
+  for line in ["{look}  # not from the file", "run", "clear"] { _ = game.answer(line) }
+  expect save_text(game) == "seed 7\nrequest 1\n1 solution {look}\n"
+}
+
+test "without its #, a dropped solution is judged like any other" {
+  var game = played(0, ["request 2", hasty, "run", "clear"])
+  before = save_text(game)
+  _ = game.answer("seed 7")
+  expect resume(save_text(game).replace("#", ""), none) fails BadSave.bad_line(3, :not_a_solution)
+  _ = game.answer("seed 0")
+  expect save_text(resume(save_text(game).replace("#", ""), none)) == before
 }
 
 test "the first two lines are the seed and the request" {

@@ -62,6 +62,8 @@ pub fn Kept.by(self, measure: Measure) -> read Solution {
   }
 }
 
+pub fn Kept.has(self, cards: [Card]) -> Bool { @shortest.cards == cards or @fastest.cards == cards }
+
 // The shortest, and then the fastest if that differs.
 pub fn Kept.solutions(self) -> List<Solution> {
   if @fastest == @shortest { [@shortest] } else { [@shortest, @fastest] }
