@@ -30,6 +30,15 @@ slow='a: jump c unless first; b: jump e if sadder; c: left; d: jump a if sadder;
 printf '%s\nrun\n' "$slow" | timeout -s INT 3 "$PROGRAM" --save slow.txt > out || true
 grep -qxF "1 cards $slow" slow.txt || complain "Ctrl-C lost the cards"
 
+# They fail on the first rack, so as a saved solution they're refused without that wait.
+look='jump look; on: right; look: jump on unless last; swap; play'
+printf 'seed 1959\nrequest 1\n1 solution %s\n1 solution %s\n' "$look" "$slow" | tee typed > wrong.txt
+code=0
+echo cards | timeout 10 "$PROGRAM" --save wrong.txt > out 2> errors || code=$?
+[ $code = 2 ] && [ ! -s out ] || complain "the wrong solution ended with $code"
+grep -qF "line 4: those cards don't solve that request" errors || complain "$(cat errors)"
+cmp -s typed wrong.txt || complain "the refused file was changed"
+
 # A very long solution is saved, judged afresh and recalled.
 {
   printf 'jump look; on: right; look: jump on unless last; swap; play'
