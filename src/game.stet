@@ -86,6 +86,11 @@ fn as_solution(take cards: List<Card>, request: Request, seed: Int) -> Solution?
     found.cards == old cards and is_true_solution(found, request, seed)
   }
 
+  // No rack is tried after one that fails.
+  claim before attempt(_, _, _) {
+    every attempt(_, _, _) returned earlier { earlier is some(made) and made.is_right() }
+  }
+
   program = link(cards) catch _ { return none }
   :solved(steps) = judge(request, program, deal(request, seed)) else return none
   Solution { cards, steps }
@@ -271,6 +276,7 @@ fn Game.recall(edit self, measure: Measure) -> Text {
 
 fn Game.change_seed(edit self, seed: Int) -> List<Dropped> {
   claim @seed == seed and is_same_work(self, old self)
+  claim judge never called  // Only `run` waits for a count of failures.
   claim every request: Request {
     came_along((old self).kept(request), @kept(request), request, seed)
   }

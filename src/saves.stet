@@ -3,6 +3,7 @@ import ./cards { Card, cards_text, parse_cards }
 import ./commands { first_word, plain_text, request_numbered }
 import ./comments { Comments }
 import ./game { Game }
+import ./judging
 import ./requests { Request }
 import ./solutions { solution_line }
 
@@ -76,6 +77,8 @@ fn Line.restore(self, edit game: Game, edit solutions: List<SavedSolution>) {
 
 // `asked_seed` is the one that the player gave, if any.
 pub fn resume(text: Str, asked_seed: Int?) -> Game {
+  claim judging.judge never called  // Only `run` waits for a count of failures.
+
   typed = text.lines()
   var lines = List<Line>()
   for at, line in typed {
