@@ -25,7 +25,7 @@ None.
 - Every card that's worked is one step, even a jump that isn't taken. Reaching for a card after the last is a step too, and fails. A label isn't a card.
 - A state is the next card, the arm's slot, the hand and every slot's contents. There's no limit on steps or cards.
 - The seed is 1959 unless `--seed`, the saved game or `seed N` gives another. Each request has its own racks, which are the same on every `run` with that seed, and may include the same rack twice. If 100 draws in a row lacked the requested record, the rack dealt would be 2 3w 5 1w 4, but that's too unlikely to happen for any seed.
-- `run` works out every rack for an exact count, however long that takes.
+- `run` works out every rack for an exact count, however long that takes, and Ctrl-C ends the sitting. Opening a saved game and `seed N` judge a solution only as far as the first rack that it fails.
 - Shrinking starts from the first rack that failed. It leaves out records, turns waltzes into plain songs and lowers the numbers, but keeps the order. An endless loop stays one, and a run that stopped still stops, though maybe in a different way. The report describes the result's failure.
 - If the first rack that failed isn't an endless loop and a later one is, `run` also names the first such rack, as it was dealt.
 - A label begins with a letter from a to z, and goes on with those, digits or `_`. It may be a command's name.

@@ -102,7 +102,7 @@ The rest:
 - They take as given what each card and sensor does, apart from keeping the records.
 - They begin once your line has been read as a command. They end where the numbers and racks are handed over to be put into words, apart from the words for a loop and for the seed.
 - They don't say that `recall` brings back the solution that you asked for, or that `watch` shows the rack that you named. Both are only tested.
-- They say that judging ends, but not that it ends soon. Ten cards that are built to keep shuffling a rack can hold up `run` for half a minute, and more cards for longer. Opening a saved game and changing the seed judge solutions too, and can be held up in the same way.
+- They say that judging ends, but not that it ends soon. Ten cards that are built to keep shuffling a rack can hold up `run` for half a minute, and more cards for longer. Opening a saved game and changing the seed judge solutions too, but only as far as the first rack that fails.
 - They don't say which racks a seed deals, or that those are varied.
 - They don't rule out every crash. It's checked at run time, and not proved, that counts of steps fit in 64 bits, that shrinking makes only valid racks, and that edits and printing stay within their lists.
 

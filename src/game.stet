@@ -6,7 +6,8 @@ import ./comments { Comments }
 import ./decks { BadEdit, Deck, Edit }
 import ./house
 import ./judging {
-  are_true_failures, attempt, is_true_attempt, is_true_failure, judge, solves, steps_over,
+  are_true_failures, attempt, is_true_attempt, is_true_failure, judge, solves, steps_if_solved,
+  steps_over,
 }
 import ./records { BadRack, Rack }
 import ./replays { Replay }
@@ -92,7 +93,7 @@ fn as_solution(take cards: List<Card>, request: Request, seed: Int) -> Solution?
   }
 
   program = link(cards) catch _ { return none }
-  :solved(steps) = judge(request, program, deal(request, seed)) else return none
+  steps = try steps_if_solved(request, program, deal(request, seed))
   Solution { cards, steps }
 }
 

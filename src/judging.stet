@@ -78,6 +78,25 @@ pub fn attempt(request: Request, program: [Action<Size>], rack: Rack) -> Attempt
   Attempt { rack, wanted: rack[slot], run }
 }
 
+// Returns none at the first rack that fails, where `judge` would go on to count the others.
+pub fn steps_if_solved(request: Request, program: [Action<Size>], racks: [Rack]) -> Int? {
+  require every rack in racks { request.wanted_slot(rack) is not none }
+  claim (result is not none) == solves(request, program, racks)
+  claim if result is some(total_steps) { total_steps == steps_over(program, racks) }
+
+  var total_steps = 0
+  for at, rack in racks {
+    invariant every i in 0..at { fills(request, program, racks[i]) }
+    invariant total_steps == steps_over(program, racks[..at])
+
+    made = attempt(request, program, rack) else panic("every test rack has the requested record")
+    if not made.is_right() { return none }
+    total_steps += made.run.steps
+  }
+
+  total_steps
+}
+
 pub fn judge(request: Request, program: [Action<Size>], racks: [Rack]) -> Verdict {
   require every rack in racks { request.wanted_slot(rack) is not none }
   claim terminates
