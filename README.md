@@ -83,15 +83,16 @@ The `run` command:
 - During play, a best score changes only when the seed does, or when `run` finds a solution to that request. `run` keeps the fewest cards and the fewest steps.
 
 Kept solutions and saving:
-- However the save file was edited, every kept solution solves its request on this game's racks, and a request has a best score only if it has one. Cards that are read as a saved solution are accepted exactly when `run` would pass them.
+- However the save file was edited, every kept solution solves its request on this game's racks, and a request has a best score only if it has one. Cards that are read as a saved solution are accepted exactly when `run` would pass them. There, and at a new seed, no rack is tried after one that they fail.
 - Recalled cards solve the request. The shortest has the best score's cards, and the fastest has its steps.
 - When a new solution is compared with the kept ones, fewer cards make the shortest and fewer steps make the fastest. The other number breaks a tie, and a full tie keeps the earlier solution.
 - With `--save`, whenever the text to be saved changes, it's saved before you're answered, or else the answer ends with `Couldn't save your game.` It's only tested that this text has all your cards, solutions, request and seed, and that it reaches the disk and reads back.
+- Opening a game keeps the comments that were found in its file, no command takes one away or reorders them, and the text to be saved has them all. Finding them, and writing them in order on lines of their own, are only tested.
 
 The `seed` command:
 - The seed that it tells you is the one that `run` then deals from, for your cards and the house's. No other command changes it.
 - It never changes the current request, a replay, or any request's cards, undo history or rack for `watch`. Alone, or with the seed that's in use, it changes nothing.
-- A kept solution that passes the new racks is still kept, unless a shorter one is at least as fast on them. Any that isn't kept goes on a list of dropped solutions. That you're shown this list is only tested.
+- A kept solution that passes the new racks is still kept, unless a shorter one is at least as fast on them. Any that isn't kept has a comment in the text to be saved, and goes on a list of dropped solutions. That the comment spells out its cards, and that you're shown the list, are only tested.
 
 The rest:
 - Every request can be solved: the house's cards play the requested record on any rack that has it.
@@ -102,7 +103,7 @@ The rest:
 - They take as given what each card and sensor does, apart from keeping the records.
 - They begin once your line has been read as a command. They end where the numbers and racks are handed over to be put into words, apart from the words for a loop and for the seed.
 - They don't say that `recall` brings back the solution that you asked for, or that `watch` shows the rack that you named. Both are only tested.
-- They say that judging ends, but not that it ends soon. Ten cards that are built to keep shuffling a rack can hold up `run` for half a minute, and more cards for longer. Opening a saved game and changing the seed judge solutions too, but only as far as the first rack that fails.
+- They say that judging ends, but not that it ends soon. Ten cards that are built to keep shuffling a rack can hold up `run` for half a minute, and more cards for longer. Opening a saved game and changing the seed judge solutions too, so they can be held up by the racks as far as the first that fails.
 - They don't say which racks a seed deals, or that those are varied.
 - They don't rule out every crash. It's checked at run time, and not proved, that counts of steps fit in 64 bits, that shrinking makes only valid racks, and that edits and printing stay within their lists.
 
@@ -117,7 +118,8 @@ The rest:
 - That `seed` shows just the solutions that it dropped, each with the right reason.
 - That `run` keeps the very cards that you typed, and that `recall` brings them back with their labels.
 - That a saved game reads back exactly as it was left, on generated games. The reading of an edited file, the refusals, and the count in "Welcome back".
+- That a file's solutions that are neither shortest nor fastest become comments, and that taking off the `#` brings a solution back.
 - That the save file still opens, with every change that had no warning, after a kill, a power cut or a failing disk. That's simulated at each file operation, and tried with real kills.
 - That a second sitting is refused, even one that starts at the same moment or comes by a link, and whichever step of a save has failed.
-- That reading, editing and checking the labels of a long deck is quick.
+- That reading, editing and checking the labels of a long deck is quick, and so is saving a file with very many comments.
 - The reading of what you type, the edits and undo, the exit codes, and all else that's printed, including the rows of `watch`.

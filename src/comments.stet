@@ -7,6 +7,11 @@ pub type Comments {
 }
   claim every line: Text { @known.has(line) == @lines.has(line) }
 
+// It begins with all of the earlier comments, in their order.
+pub spec fn Comments.continues(self, earlier: Comments) -> Bool {
+  earlier.lines.size <= @lines.size and every at, line in earlier.lines { @lines[at] == line }
+}
+
 pub fn Comments.new() -> Comments { Comments { lines: [], known: Set() } }
 
 // A comment runs from a line's first # to its end, less any white space there.

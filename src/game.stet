@@ -63,8 +63,13 @@ spec fn is_kept(cards: [Card], kept: Kept?) -> Bool {
   kept is some(both) and (both.shortest.cards == cards or both.fastest.cards == cards)
 }
 
-spec fn is_kept_or_listed(cards: [Card], kept: Kept?, dropped: [Dropped]) -> Bool {
-  is_kept(cards, kept) or any one in dropped { one.cards == cards }
+spec fn is_kept_or_listed(
+  cards: [Card],
+  request: Request,
+  kept: Kept?,
+  dropped: [Dropped],
+) -> Bool {
+  is_kept(cards, kept) or any one in dropped { one.request == request and one.cards == cards }
 }
 
 // Each solution that passes this seed's racks is still kept, unless a shorter one is as fast.
@@ -127,7 +132,9 @@ fn Puzzle.rejudge(edit self, request: Request, seed: Int) -> List<Dropped> {
 
   claim came_along(old @kept, @kept, request, seed)
   claim if old @kept is some(had) {
-    every measure: Measure { is_kept_or_listed(had.by(measure).cards, @kept, result) }
+    every measure: Measure {
+      is_kept_or_listed(had.by(measure).cards, request, @kept, result)
+    }
   }
 
   earlier = @kept.take() else return []
@@ -191,6 +198,10 @@ pub fn Game.answer(edit self, line: Str) -> Text? {
         text.starts_with("Fresh racks! The seed is now {@seed}.")
       }
   }
+
+  // No line loses a comment, and only a new seed adds any.
+  claim @comments.continues(old @comments)
+  claim if @seed == old @seed { @comments.lines == old @comments.lines }
 
   claim before Game.run(game) { game == old self }
   claim if parse_command(line) returns :run and has_good_labels(old @puzzle().deck.cards) {
@@ -275,6 +286,15 @@ fn Game.recall(edit self, measure: Measure) -> Text {
   @change_cards(:replace_all(kept.by(measure).cards))
 }
 
+fn comment_out(dropped: [Dropped], edit comments: Comments) {
+  claim every one in dropped { comments.lines.has(solution_comment(one.request, one.cards)) }
+  claim comments.continues(old comments)
+
+  for one in dropped {
+    comments.add_if_new(solution_comment(one.request, one.cards))
+  }
+}
+
 fn Game.change_seed(edit self, seed: Int) -> List<Dropped> {
   claim @seed == seed and is_same_work(self, old self)
   claim judge never called  // Only `run` waits for a count of failures.
@@ -286,20 +306,29 @@ fn Game.change_seed(edit self, seed: Int) -> List<Dropped> {
   claim every request: Request {
     if (old self).kept(request) is some(earlier) {
       every measure: Measure {
-        is_kept_or_listed(earlier.by(measure).cards, @kept(request), result)
+        is_kept_or_listed(earlier.by(measure).cards, request, @kept(request), result)
       }
     }
   }
+
+  // Nor are its cards lost, or any comment.
+  claim every request: Request {
+    if (old self).kept(request) is some(earlier) {
+      every measure: Measure {
+        cards = earlier.by(measure).cards
+        is_kept(cards, @kept(request)) or @comments.lines.has(solution_comment(request, cards))
+      }
+    }
+  }
+
+  claim @comments.continues(old @comments)
 
   var dropped = List<Dropped>()
   for request in Request.all {
     dropped.append(@puzzles[Int(request)].rejudge(request, seed))
   }
 
-  for one in dropped {
-    @comments.add_if_new(solution_comment(one.request, one.cards))
-  }
-
+  comment_out(dropped, edit @comments)
   @seed = seed
   dropped
 }

@@ -20,6 +20,8 @@ pub table Flaw    | message: LogLine {
 pub type BadSave = other_seed(saved: Int) | bad_line(number: Int, flaw: Flaw)
 
 pub fn save_text(game: Game) -> Text {
+  claim every comment in game.comments.lines { result.contains(comment) }
+
   var text = "seed {game.seed}\nrequest {game.request.number()}\n"
   for request in Request.all {
     cards = game.cards(request)
@@ -77,6 +79,7 @@ fn Line.restore(self, edit game: Game, edit solutions: List<SavedSolution>) {
 
 // `asked_seed` is the one that the player gave, if any.
 pub fn resume(text: Str, asked_seed: Int?) -> Game {
+  claim if succeeds { result.comments.continues(Comments.of(text.lines())) }
   claim judging.judge never called  // Only `run` waits for a count of failures.
 
   typed = text.lines()
