@@ -53,3 +53,13 @@ grep -qF 'Best: 400005 cards, 5,924 steps' out || complain "$(tail -n 20 out)"
 printf 'seed 7\nrequests\n' | timeout 30 "$PROGRAM" --save long.txt > out
 grep -qF 'Best: 400005 cards, 5,852 steps' out || complain "$(tail -n 20 out)"
 [ "$(head -n 1 long.txt)" = 'seed 7' ] || complain "the new seed wasn't saved"
+
+# Very many comments are kept, and many solutions that aren't the best are added to them.
+{
+  printf 'seed 1959\nrequest 2\n1 solution %s\n' "$look"
+  awk 'BEGIN { for (i = 0; i < 1000000; i++) print "# note " i }'
+  awk -v look="$look" 'BEGIN { for (i = 0; i < 10000; i++) print "# 1 solution " look "; c" i ": play" }'
+} > expected
+sed 's/^request 2/request 1/; s/^# 1 solution/1 solution/' expected > many.txt
+echo 'request 2' | timeout 30 "$PROGRAM" --save many.txt > out
+cmp -s expected many.txt || complain "the comments weren't all kept"
