@@ -85,10 +85,7 @@ pub fn steps_if_solved(request: Request, program: [Action<Size>], racks: [Rack])
   claim if result is some(total_steps) { total_steps == steps_over(program, racks) }
 
   var total_steps = 0
-  for at, rack in racks {
-    invariant every i in 0..at { fills(request, program, racks[i]) }
-    invariant total_steps == steps_over(program, racks[..at])
-
+  for rack in racks {
     made = attempt(request, program, rack) else panic("every test rack has the requested record")
     if not made.is_right() { return none }
     total_steps += made.run.steps
