@@ -19,6 +19,12 @@ pub table Flaw    | message: LogLine {
 
 pub type BadSave = other_seed(saved: Int) | bad_line(number: Int, flaw: Flaw)
 
+// A line may be very long, so it isn't copied just to give it an ending.
+fn add_line(edit text: Text, line: Str) {
+  text.add(line)
+  text.add("\n")
+}
+
 pub fn save_text(game: Game) -> Text {
   claim every comment in game.comments.lines { result.contains(comment) }
 
@@ -27,14 +33,14 @@ pub fn save_text(game: Game) -> Text {
     cards = game.cards(request)
     if not cards.is_empty() { text.add("{request.number()} cards {cards_text(cards)}\n") }
     if game.kept(request) is some(kept) {
-      text.add("{solution_line(request, kept.shortest.cards)}\n")
+      add_line(edit text, solution_line(request, kept.shortest.cards))
       if kept.fastest != kept.shortest {
-        text.add("{solution_line(request, kept.fastest.cards)}\n")
+        add_line(edit text, solution_line(request, kept.fastest.cards))
       }
     }
   }
 
-  for comment in game.comments.lines { text.add("{comment}\n") }
+  for comment in game.comments.lines { add_line(edit text, comment) }
   text
 }
 
