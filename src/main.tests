@@ -84,6 +84,15 @@ test "a missing or empty file starts a new game, and is written at once" with sc
   })
 }
 
+test "a file of white space starts a new game on the seed that's asked for" with scenarios {
+  with_tool(() => {
+    write_file("bar.txt", " \n\t\n")
+    ended = run_command("--save bar.txt --seed -7", input: "seed\n")
+    expect ended.exit_code == 0 and ended.stdout == "{run_command("").stdout}The seed is -7.\n"
+    expect read_file("bar.txt") == "seed -7\nrequest 1\n"
+  })
+}
+
 test "a game goes on where it was left, with its own seed" with scenarios {
   with_tool(() => {
     first = "{walk}\nrun\nclear\nrequest 3\ntop: swap; top: jump nowhere if sadder\n"
@@ -111,6 +120,90 @@ test "a game goes on where it was left, with its own seed" with scenarios {
     expect third.contains("Best: 5 cards, 7,278 steps")
       and third.contains("Best: 5 cards, 2,847 steps")
     expect third.ends_with("  4  done:   swap\n  5          play\n")
+  })
+}
+
+test "solving the last request of a saved game ends the night" with scenarios {
+  with_tool(() => {
+    cards = "take: swap; on: jump turn if last; right; jump take if sadder; jump on; "
+      + "turn: swap; back: left; jump turn if sadder; jump back unless first; play"
+    first_five = """
+      1 solution {look}
+      2 solution {steady}
+      3 solution take: swap; on: jump done if last; right; jump take if sadder; jump on; done: play
+      4 solution look: jump on unless waltz; jump on unless sadder; swap; on: jump done if last; right; jump look; done: play
+      5 solution seek: jump on if waltz; right; jump seek; take: swap; on: jump done if last; right; jump take if sadder; jump on; done: play
+      """
+
+    last_two = """
+      7 solution on: right; jump on unless last; back: left; jump next unless waltz; right; jump return unless sadder; swap; return: left; next: jump back unless first; play
+      8 solution lift: swap; on: jump found if last; right; jump on unless sadder; back: left; jump back unless gap; swap; right; jump lift; home: left; found: jump home unless gap; left; swap; play
+      """
+
+    write_file("bar.txt", "seed 1959\nrequest 6\n6 cards {cards}\n{first_five}\n{last_two}\n")
+    ended = run_command("--save bar.txt", input: "watch\nrun\n")
+    expect ended.exit_code == 0 and ended.stdout == """
+      {welcome}
+
+      Welcome back. You've solved 7 of 8 requests.
+      Request 6: Not Quite Rock Bottom
+      Play the second saddest record.
+        1  take:   swap
+        2  on:     jump turn if last
+        3          right
+        4          jump take if sadder
+        5          jump on
+        6  turn:   swap
+        7  back:   left
+        8          jump turn if sadder
+        9          jump back unless first
+       10          play
+        Step  Card                          Hand   Rack
+           0                                _     [2]  3w  5   1w  4
+           1     1  swap                    2     [_]  3w  5   1w  4
+           2     2  jump turn if last       2     [_]  3w  5   1w  4
+           3     3  right                   2      _  [3w] 5   1w  4
+           4     4  jump take if sadder     2      _  [3w] 5   1w  4
+           5     1  swap                    3w     _  [2]  5   1w  4
+           6     2  jump turn if last       3w     _  [2]  5   1w  4
+           7     3  right                   3w     _   2  [5]  1w  4
+           8     4  jump take if sadder     3w     _   2  [5]  1w  4
+           9     1  swap                    5      _   2  [3w] 1w  4
+          10     2  jump turn if last       5      _   2  [3w] 1w  4
+          11     3  right                   5      _   2   3w [1w] 4
+          12     4  jump take if sadder     5      _   2   3w [1w] 4
+          13     5  jump on                 5      _   2   3w [1w] 4
+          14     2  jump turn if last       5      _   2   3w [1w] 4
+          15     3  right                   5      _   2   3w  1w [4]
+          16     4  jump take if sadder     5      _   2   3w  1w [4]
+          17     5  jump on                 5      _   2   3w  1w [4]
+          18     2  jump turn if last       5      _   2   3w  1w [4]
+          19     6  swap                    4      _   2   3w  1w [5]
+          20     7  left                    4      _   2   3w [1w] 5
+          21     8  jump turn if sadder     4      _   2   3w [1w] 5
+          22     9  jump back unless first  4      _   2   3w [1w] 5
+          23     7  left                    4      _   2  [3w] 1w  5
+          24     8  jump turn if sadder     4      _   2  [3w] 1w  5
+          25     9  jump back unless first  4      _   2  [3w] 1w  5
+          26     7  left                    4      _  [2]  3w  1w  5
+          27     8  jump turn if sadder     4      _  [2]  3w  1w  5
+          28     9  jump back unless first  4      _  [2]  3w  1w  5
+          29     7  left                    4     [_]  2   3w  1w  5
+          30     8  jump turn if sadder     4     [_]  2   3w  1w  5
+          31     9  jump back unless first  4     [_]  2   3w  1w  5
+          32    10  play                    4     [_]  2   3w  1w  5
+      At step 32 the jukebox played 4, "Your Side of the Porch".
+      That's the one!
+      Solved! The right record played on all 500 racks.
+                   Cards   Steps  Steps a rack
+        You           10  17,939          35.9
+        The house     10  17,939          35.9
+      You've matched the house. The bartender gives you a slow nod.
+      That's every request. There isn't a dry eye in the place.\n
+      """
+
+    expect read_file("bar.txt")
+      == "seed 1959\nrequest 6\n{first_five}\n6 cards {cards}\n6 solution {cards}\n{last_two}\n"
   })
 }
 
@@ -247,6 +340,16 @@ test "a file that can't be resumed is refused, and left as it was" with scenario
 
     write_file("bar.txt", text)
     expect run_command("--save bar.txt --seed 1959", input: "play\n") == refused("bar.txt", reason)
+    expect read_file("bar.txt") == text
+  })
+}
+
+test "a file with only comments is refused at the line after its last" with scenarios {
+  with_tool(() => {
+    text = "# seed 1959\n# request 1\n"
+    write_file("bar.txt", text)
+    expect run_command("--save bar.txt", input: "cards\n")
+      == refused("bar.txt", "line 3: expected the seed, as in `seed 1959`")
     expect read_file("bar.txt") == text
   })
 }
