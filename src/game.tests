@@ -5,6 +5,7 @@ import ./helpers {
   unrolled, walk,
 }
 import ./records { parse_rack, rack_text }
+import ./reports { Score }
 
 // Returns the answer to the last line.
 fn answer_to(lines: [Str]) -> Text {
@@ -244,7 +245,7 @@ fn expect_true_report(request: Request, seed: Int, program: Program) {
   report = game.answer("run") else ""
   racks = deal(request, seed)
   failing = racks.filter(rack => is_model_failure(request, program, rack))
-  expect (game.best(request) is not none) == failing.is_empty()
+  expect (game.progress.best(request) is not none) == failing.is_empty()
   if failing.is_empty() {
     steps = racks.sum(rack => model_run(program, rack).steps)
     expect line_after("You", report) is some(row)
@@ -369,8 +370,8 @@ test "kept solutions come along to a new seed, with their steps on its racks" {
     and report.contains("The house      5  2,758")
 
   expect game.answer("seed 7") == "Fresh racks! The seed is now 7."
-  expect game.best(:last_record) == Score { cards: 5, steps: 5352 }
-  expect game.best(:first_waltz) == Score { cards: 5, steps: 2847 }
+  expect game.progress.best(:last_record) == Score { cards: 5, steps: 5352 }
+  expect game.progress.best(:first_waltz) == Score { cards: 5, steps: 2847 }
   _ = game.answer("request 1")
   expect game.answer("recall shortest") == answer_to([look])
   expect game.answer("run") is some(report) and report.count("5  5,852") == 2
@@ -380,7 +381,7 @@ test "kept solutions come along to a new seed, with their steps on its racks" {
 test "a request is no longer solved if its only solution fails the new racks" {
   var game = Game.new(0)
   for line in ["request 2", hasty, "run"] { _ = game.answer(line) }
-  expect game.best(:first_waltz) == Score { cards: 16, steps: 2251 }
+  expect game.progress.best(:first_waltz) == Score { cards: 16, steps: 2251 }
 
   expect game.answer("seed 7") == """
     Fresh racks! The seed is now 7.
@@ -399,7 +400,7 @@ test "a solution that passes the new racks takes the place of one that fails the
     each((steady, hasty), ("jump done if waltz; right; {hasty}", "jump on; on: {hasty}"))
   var game = Game.new(0)
   for line in ["request 2", sound, "run", "clear", lucky, "run"] { _ = game.answer(line) }
-  expect game.kept(:first_waltz) is some(kept) and kept.shortest != kept.fastest
+  expect game.progress.kept(:first_waltz) is some(kept) and kept.shortest != kept.fastest
 
   expect game.answer("seed 7") is some(answer) and answer.lines()[2..] == ["  {lucky}"]
   expect game.answer("recall {each(Measure.all).name}") == answer_to([sound])
@@ -417,22 +418,25 @@ test "the shortest solution becomes the fastest too, if it's as fast on the new 
       {padded}
     """
 
-  expect game.best(:first_waltz) == Score { cards: 5, steps }
+  expect game.progress.best(:first_waltz) == Score { cards: 5, steps }
   expect game.answer("recall fastest") == answer_to([steady])
 }
 
 test "each solution that's dropped is shown, whatever the current request, and can be typed again" {
   lucky: List<Text> = ["jump on; on: {hasty}", "{hasty}; play; play"]
-  var game = Game.new(0, :first_waltz)
-  for line in [lucky[0], "run", "clear", lucky[1], "run", "request 1"] { _ = game.answer(line) }
+  var game = Game.new(0)
+  for line in ["request 2", lucky[0], "run", "clear", lucky[1], "run", "request 1"] {
+    _ = game.answer(line)
+  }
+
   before = game
 
   lines = (game.answer("seed 7") else "").lines()
-  expect lines.size == 5 and game.kept(:first_waltz) is none
+  expect lines.size == 5 and game.progress.kept(:first_waltz) is none
 
   for line in ["seed 0", "request 2", "clear", lines[2], "run", "clear", lines[4], "run"] {
     _ = game.answer(line)
   }
 
-  expect game.kept(:first_waltz) == before.kept(:first_waltz)
+  expect game.progress.kept(:first_waltz) == before.progress.kept(:first_waltz)
 }

@@ -4,6 +4,7 @@ import ./commands { first_word, plain_text, request_numbered }
 import ./comments { Comments }
 import ./game { Game }
 import ./judging
+import ./progress { Progress }
 import ./requests { Request }
 import ./solutions { solution_line }
 
@@ -26,13 +27,13 @@ fn add_line(edit text: Text, line: Str) {
 }
 
 pub fn save_text(game: Game) -> Text {
-  claim every comment in game.comments.lines { result.contains(comment) }
+  claim every comment in game.progress.comments.lines { result.contains(comment) }
 
-  var text = "seed {game.seed}\nrequest {game.request.number()}\n"
+  var text = "seed {game.progress.seed}\nrequest {game.request.number()}\n"
   for request in Request.all {
     cards = game.cards(request)
     if not cards.is_empty() { text.add("{request.number()} cards {cards_text(cards)}\n") }
-    if game.kept(request) is some(kept) {
+    if game.progress.kept(request) is some(kept) {
       add_line(edit text, solution_line(request, kept.shortest.cards))
       if kept.fastest != kept.shortest {
         add_line(edit text, solution_line(request, kept.fastest.cards))
@@ -40,7 +41,7 @@ pub fn save_text(game: Game) -> Text {
     }
   }
 
-  for comment in game.comments.lines { add_line(edit text, comment) }
+  for comment in game.progress.comments.lines { add_line(edit text, comment) }
   text
 }
 
@@ -65,18 +66,23 @@ fn Line.cards(self, text: Str) -> List<Card> {
 data SavedSolution { request: Request, cards: List<Card> }
 
 // Reads a `cards` or `solution` line, and adds a solution to those that have been read.
-fn Line.restore(self, edit game: Game, edit solutions: List<SavedSolution>) {
+fn Line.restore(
+  self,
+  edit progress: Progress,
+  edit decks: Map<Request, List<Card>>,
+  edit solutions: List<SavedSolution>,
+) {
   (word, rest) = first_word(@text)
   request = @request(word.to_int() else fail @refusal(:unreadable))
   (kind, listed) = first_word(rest)
   match kind {
     "cards" => {
-      if not game.cards(request).is_empty() { fail @refusal(:second_cards) }
-      game.restore_cards(request, @cards(listed))
+      if decks.has(request) { fail @refusal(:second_cards) }
+      decks[request] = @cards(listed)
     }
     "solution" => {
       cards = @cards(listed)
-      if not game.restore_solution(request, cards) { fail @refusal(:not_a_solution) }
+      if not progress.restore(request, cards) { fail @refusal(:not_a_solution) }
       solutions.push(SavedSolution { request, cards })
     }
     else => fail @refusal(:unreadable)
@@ -85,7 +91,10 @@ fn Line.restore(self, edit game: Game, edit solutions: List<SavedSolution>) {
 
 // `asked_seed` is the one that the player gave, if any.
 pub fn resume(text: Str, asked_seed: Int?) -> Game {
-  claim if succeeds { result.comments.continues(Comments.of(text.lines())) }
+  claim if succeeds {
+    result.progress.comments.continues(Comments.of(text.lines()))
+  }
+
   claim judging.judge never called  // Only `run` waits for a count of failures.
 
   typed = text.lines()
@@ -100,12 +109,15 @@ pub fn resume(text: Str, asked_seed: Int?) -> Game {
   if asked_seed is some(asked) and asked != seed { fail BadSave.other_seed(seed) }
 
   second = lines.get(1) else fail BadSave.bad_line(typed.size + 1, :no_request)
-  current = second.number_after("request") else fail second.refusal(:no_request)
-  var game = Game.new(seed, second.request(current), Comments.of(typed))
+  current = second.request(second.number_after("request") else fail second.refusal(:no_request))
+  var progress = Progress.new(seed, Comments.of(typed)), decks = Map<Request, List<Card>>()
   var solutions = List<SavedSolution>()
-  for line in lines[2..] { line.restore(edit game, edit solutions) }
+  for line in lines[2..] { line.restore(edit progress, edit decks, edit solutions) }
 
   // A later line may beat an earlier one, so it's only now known which are kept.
-  for solution in solutions { game.comment_out_if_unkept(solution.request, solution.cards) }
-  game
+  for solution in solutions {
+    progress.comment_out_if_unkept(solution.request, solution.cards)
+  }
+
+  Game.resumed(progress, current, decks)
 }

@@ -138,7 +138,7 @@ test "the first bad line is named, counting blank ones" {
 }
 
 test "a seed that's asked for has to be the saved one" {
-  expect resume("seed 7\nrequest 1\n", each(none, some(7))).seed == 7
+  expect resume("seed 7\nrequest 1\n", each(none, some(7))).progress.seed == 7
   expect resume("seed 7\nrequest 1\n", 1959) fails BadSave.other_seed(7)
 }
 
@@ -176,10 +176,10 @@ fn Move.lines(self) -> List<Text> {
 
 fn expect_to_come_back(take left: Game, seed: Int) {
   var back = resume(save_text(left), none)
-  expect back.seed == seed and back.request == left.request
+  expect back.progress.seed == seed and back.request == left.request
   expect Request.all.all(
     request => back.cards(request) == left.cards(request)
-      and back.kept(request) == left.kept(request)
+      and back.progress.kept(request) == left.progress.kept(request)
   )
   expect back.answer("requests") == left.answer("requests")
 }
@@ -231,7 +231,7 @@ type FewRounds = List<Round> where it.size <= 5
 test "a solution leaves the file's own lines at a new seed only to be a comment" (
   rounds: FewRounds,
 ) {
-  var game = Game.new(0, :first_waltz), comments = List<Text>()
+  var game = played(0, ["request 2"]), comments = List<Text>()
   for round in rounds {
     for at in [round.first, round.second] {
       for line in ["clear", waltzes[at], "run", "clear"] { _ = game.answer(line) }
