@@ -3,10 +3,11 @@
 import ./batches { deal }
 import ./cards { Card, link }
 import ./comments { Comments }
+import ./entries { Entry, entry_text }
 import ./judging { attempt, judge, solves, steps_if_solved, steps_over }
 import ./reports { Score }
 import ./requests { Request }
-import ./solutions { Dropped, Kept, Measure, Solution, solution_comment }
+import ./solutions { Kept, Measure, Solution }
 
 pub type Progress {
   pub readonly seed: Int,
@@ -79,24 +80,33 @@ pub fn Progress.restore(edit self, request: Request, take cards: List<Card>) -> 
   true
 }
 
-// Makes a comment of a saved solution, unless it's one that the request keeps.
-pub fn Progress.comment_out_if_unkept(edit self, request: Request, cards: [Card]) {
-  if @kept(request) is some(kept) and kept.has(cards) { return }
-  @comments.add_if_new(solution_comment(request, cards))
-}
-
-fn comment_out(dropped: [Dropped], edit comments: Comments) {
-  claim every one in dropped { comments.lines.has(solution_comment(one.request, one.cards)) }
-  claim comments.continues(old comments)
-
-  for one in dropped {
-    comments.add_if_new(solution_comment(one.request, one.cards))
-  }
-}
-
 spec fn is_kept(cards: [Card], kept: Kept?) -> Bool {
   kept is some(both) and (both.shortest.cards == cards or both.fastest.cards == cards)
 }
+
+fn solution_comment(request: Request, cards: [Card]) -> Text {
+  "# {entry_text(request, :solution, cards)}"
+}
+
+// Each of these solutions, from the save file or from an earlier seed, becomes a comment unless
+// it's kept. So it solves nothing, but its cards aren't lost.
+pub fn Progress.comment_out_unkept(edit self, entries: [Entry]) {
+  claim every entry in entries {
+    is_kept(entry.cards, @kept(entry.request))
+      or @comments.lines.has(solution_comment(entry.request, entry.cards))
+  }
+
+  claim @comments.continues(old @comments)
+
+  for entry in entries {
+    if @kept(entry.request) is some(kept) and kept.has(entry.cards) { continue }
+    @comments.add_if_new(solution_comment(entry.request, entry.cards))
+  }
+}
+
+// A solution that was kept until the seed changed.
+pub data Dropped { entry: Entry, reason: DropReason }
+pub type DropReason = failed | overtaken
 
 spec fn is_kept_or_listed(
   cards: [Card],
@@ -104,7 +114,8 @@ spec fn is_kept_or_listed(
   kept: Kept?,
   dropped: [Dropped],
 ) -> Bool {
-  is_kept(cards, kept) or any one in dropped { one.request == request and one.cards == cards }
+  is_kept(cards, kept)
+    or any one in dropped { one.entry.request == request and one.entry.cards == cards }
 }
 
 // Each solution that passes this seed's racks is still kept, unless a shorter one is as fast.
@@ -136,13 +147,16 @@ fn rejudge(edit kept: Kept?, request: Request, seed: Int) -> List<Dropped> {
   earlier = kept.take() else return []
   var dropped = List<Dropped>()
   for solution in earlier.solutions() {
-    cards = solution.cards
-    if as_solution(cards, request, seed) is some(found) {
+    reason: DropReason = if as_solution(solution.cards, request, seed) is some(found) {
       offer(edit kept, found)
-      if kept?.fastest != found { dropped.push(Dropped { request, cards, reason: :overtaken }) }
+      if kept?.fastest == found { continue }
+      :overtaken
     } else {
-      dropped.push(Dropped { request, cards, reason: :failed })
+      :failed
     }
+
+    entry = Entry { request, kind: :solution, cards: solution.cards }
+    dropped.push(Dropped { entry, reason })
   }
 
   dropped
@@ -181,7 +195,7 @@ pub fn Progress.change_seed(edit self, seed: Int) -> List<Dropped> {
     dropped.append(rejudge(edit @solutions[Int(request)], request, seed))
   }
 
-  comment_out(dropped, edit @comments)
   @seed = seed
+  @comment_out_unkept(dropped.map(one => one.entry))
   dropped
 }

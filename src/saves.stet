@@ -1,12 +1,12 @@
 // A saved game as text, which the player may edit. So reading one trusts none of it.
-import ./cards { Card, cards_text, parse_cards }
+import ./cards { Card, parse_cards }
 import ./commands { first_word, plain_text, request_numbered }
 import ./comments { Comments }
+import ./entries { Entry, Kind, entry_text }
 import ./game { Game }
 import ./judging
 import ./progress { Progress }
 import ./requests { Request }
-import ./solutions { solution_line }
 
 pub table Flaw    | message: LogLine {
   no_seed         | "expected the seed, as in `seed 1959`"
@@ -32,11 +32,11 @@ pub fn save_text(game: Game) -> Text {
   var text = "seed {game.progress.seed}\nrequest {game.request.number()}\n"
   for request in Request.all {
     cards = game.cards(request)
-    if not cards.is_empty() { text.add("{request.number()} cards {cards_text(cards)}\n") }
+    if not cards.is_empty() { add_line(edit text, entry_text(request, :cards, cards)) }
     if game.progress.kept(request) is some(kept) {
-      add_line(edit text, solution_line(request, kept.shortest.cards))
+      add_line(edit text, entry_text(request, :solution, kept.shortest.cards))
       if kept.fastest != kept.shortest {
-        add_line(edit text, solution_line(request, kept.fastest.cards))
+        add_line(edit text, entry_text(request, :solution, kept.fastest.cards))
       }
     }
   }
@@ -59,34 +59,15 @@ fn Line.request(self, number: Int) -> Request {
   request_numbered(number) catch _ { fail @refusal(:no_such_request) }
 }
 
-fn Line.cards(self, text: Str) -> List<Card> {
-  parse_cards(text) catch _ { fail @refusal(:bad_card) }
-}
-
-data SavedSolution { request: Request, cards: List<Card> }
-
-// Reads a `cards` or `solution` line, and adds a solution to those that have been read.
-fn Line.restore(
-  self,
-  edit progress: Progress,
-  edit decks: Map<Request, List<Card>>,
-  edit solutions: List<SavedSolution>,
-) {
-  (word, rest) = first_word(@text)
-  request = @request(word.to_int() else fail @refusal(:unreadable))
-  (kind, listed) = first_word(rest)
-  match kind {
-    "cards" => {
-      if decks.has(request) { fail @refusal(:second_cards) }
-      decks[request] = @cards(listed)
-    }
-    "solution" => {
-      cards = @cards(listed)
-      if not progress.restore(request, cards) { fail @refusal(:not_a_solution) }
-      solutions.push(SavedSolution { request, cards })
-    }
-    else => fail @refusal(:unreadable)
-  }
+// Reads a `cards` or `solution` line. `decks` has the `cards` lines that came before it.
+fn Line.entry(self, decks: Map<Request, List<Card>>) -> Entry {
+  (number, rest) = first_word(@text)
+  request = @request(number.to_int() else fail @refusal(:unreadable))
+  (word, listed) = first_word(rest)
+  kind = Kind.from_name(word) else fail @refusal(:unreadable)
+  if kind is :cards and decks.has(request) { fail @refusal(:second_cards) }
+  cards = parse_cards(listed) catch _ { fail @refusal(:bad_card) }
+  Entry { request, kind, cards }
 }
 
 // `asked_seed` is the one that the player gave, if any.
@@ -111,13 +92,19 @@ pub fn resume(text: Str, asked_seed: Int?) -> Game {
   second = lines.get(1) else fail BadSave.bad_line(typed.size + 1, :no_request)
   current = second.request(second.number_after("request") else fail second.refusal(:no_request))
   var progress = Progress.new(seed, Comments.of(typed)), decks = Map<Request, List<Card>>()
-  var solutions = List<SavedSolution>()
-  for line in lines[2..] { line.restore(edit progress, edit decks, edit solutions) }
-
-  // A later line may beat an earlier one, so it's only now known which are kept.
-  for solution in solutions {
-    progress.comment_out_if_unkept(solution.request, solution.cards)
+  var solutions = List<Entry>()
+  for line in lines[2..] {
+    entry = line.entry(decks)
+    match entry.kind {
+      :cards => decks[entry.request] = entry.cards
+      :solution => {
+        if not progress.restore(entry.request, entry.cards) { fail line.refusal(:not_a_solution) }
+        solutions.push(entry)
+      }
+    }
   }
 
+  // A later line may beat an earlier one, so it's only now known which are kept.
+  progress.comment_out_unkept(solutions)
   Game.resumed(progress, current, decks)
 }

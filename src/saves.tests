@@ -125,6 +125,7 @@ test "the first bad line is named, counting blank ones" {
     ("1 cards", :bad_card),
     ("1 solution swap; dance", :bad_card),
     ("2 cards swap", :second_cards),
+    ("2 cards dance", :second_cards),
     ("3 solution {look}", :not_a_solution),
     ("1 solution top: jump top", :not_a_solution),
     ("1 solution {look}; jump nowhere", :not_a_solution),

@@ -1,7 +1,6 @@
 // The two solutions that a request keeps: its shortest and its fastest.
-import ./cards { Card, cards_text }
+import ./cards { Card }
 import ./reports { Score }
-import ./requests { Request }
 
 pub type Measure = shortest | fastest
 
@@ -9,20 +8,6 @@ pub type Measure = shortest | fastest
 pub data Solution { cards: List<Card>, steps: Int }
 
 pub fn Solution.score(self) -> Score { Score { cards: @cards.size, steps: @steps } }
-
-// A kept solution's line in a saved game.
-pub fn solution_line(request: Request, cards: [Card]) -> Text {
-  "{request.number()} solution {cards_text(cards)}"
-}
-
-// One that isn't kept is saved as a comment, so that it solves nothing and its cards aren't lost.
-pub fn solution_comment(request: Request, cards: [Card]) -> Text {
-  "# {solution_line(request, cards)}"
-}
-
-// The cards of a solution that was kept until the seed changed.
-pub data Dropped { request: Request, cards: List<Card>, reason: DropReason }
-pub type DropReason = failed | overtaken
 
 spec fn is_shorter(a: Solution, b: Solution) -> Bool {
   a.cards.size < b.cards.size or (a.cards.size == b.cards.size and a.steps < b.steps)

@@ -4,9 +4,9 @@ import unicode
 import ./cards { BadCard, BadLabel, Card, Sensor, cards_text }
 import ./commands { BadCommand, Verb }
 import ./decks { BadEdit }
+import ./progress { Dropped }
 import ./records { BadRack }
 import ./requests { Request }
-import ./solutions { Dropped }
 
 pub const welcome = """
   THE JUKEBOX PICKS HEARTBREAK
@@ -64,8 +64,8 @@ fn no_longer_kept(dropped: Dropped) -> Text {
   }
 
   """
-    A solution to request {dropped.request.number()} is no longer kept, since {reason}:
-      {cards_text(dropped.cards)}
+    A solution to request {dropped.entry.request.number()} is no longer kept, since {reason}:
+      {cards_text(dropped.entry.cards)}
     """
 }
 
