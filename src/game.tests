@@ -5,7 +5,7 @@ import ./helpers {
   unrolled, walk,
 }
 import ./records { parse_rack, rack_text }
-import ./reports { Score }
+import ./solutions { Score }
 
 // Returns the answer to the last line.
 fn answer_to(lines: [Str]) -> Text {

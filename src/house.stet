@@ -3,9 +3,9 @@ import ./cards { Program, link, parse_cards }
 import ./judging { fills, judge, steps_over }
 import ./machine { Machine, after }
 import ./records { Rack, Record }
-import ./reports { Score }
 import ./requests { Request, is_wanted }
 import ./runs
+import ./solutions { Score }
 
 part proofs/house
 

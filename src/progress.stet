@@ -5,9 +5,8 @@ import ./cards { Card, link }
 import ./comments { Comments }
 import ./entries { Entry, entry_text }
 import ./judging { attempt, judge, solves, steps_if_solved, steps_over }
-import ./reports { Score }
 import ./requests { Request }
-import ./solutions { Kept, Measure, Solution }
+import ./solutions { Kept, Measure, Score, Solution }
 
 pub type Progress {
   pub readonly seed: Int,

@@ -3,15 +3,8 @@ import ./batches { batch_size }
 import ./judging { Attempt, Failures }
 import ./records { Record, rack_text }
 import ./requests { Request }
+import ./solutions { Score }
 import ./wording { indented_table }
-
-// The steps are added up over the whole batch.
-pub data Score { cards: Size, steps: Int }
-
-// The fewest cards and the fewest steps may come from different solutions.
-pub fn Score.best_with(self, other: Score) -> Score {
-  Score { cards: min(@cards, other.cards), steps: min(@steps, other.steps) }
-}
 
 fn named(record: Record) -> Text { "{record.code()}, \"{record.title()}\"" }
 

@@ -9,6 +9,3 @@ test "the bartender compares both cards and steps with the house's" {
 
   expect success(Score { cards, steps }, Score { cards: 6, steps: 100 }).contains(expected)
 }
-
-expect Score { cards: 5, steps: 200 }.best_with(Score { cards: 7, steps: 99 })
-  == Score { cards: 5, steps: 99 }

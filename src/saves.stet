@@ -34,9 +34,8 @@ pub fn save_text(game: Game) -> Text {
     cards = game.cards(request)
     if not cards.is_empty() { add_line(edit text, entry_text(request, :cards, cards)) }
     if game.progress.kept(request) is some(kept) {
-      add_line(edit text, entry_text(request, :solution, kept.shortest.cards))
-      if kept.fastest != kept.shortest {
-        add_line(edit text, entry_text(request, :solution, kept.fastest.cards))
+      for solution in kept.solutions() {
+        add_line(edit text, entry_text(request, :solution, solution.cards))
       }
     }
   }

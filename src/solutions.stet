@@ -1,11 +1,11 @@
 // The two solutions that a request keeps: its shortest and its fastest.
 import ./cards { Card }
-import ./reports { Score }
 
 pub type Measure = shortest | fastest
 
-// The steps are added up over the whole batch.
+// In both of these, the steps are added up over the whole batch.
 pub data Solution { cards: List<Card>, steps: Int }
+pub data Score { cards: Size, steps: Int }
 
 pub fn Solution.score(self) -> Score { Score { cards: @cards.size, steps: @steps } }
 
@@ -49,22 +49,23 @@ pub fn Kept.by(self, measure: Measure) -> read Solution {
 
 pub fn Kept.has(self, cards: [Card]) -> Bool { @shortest.cards == cards or @fastest.cards == cards }
 
-// The shortest, and then the fastest if that differs.
-pub fn Kept.solutions(self) -> List<Solution> {
+// The shortest, and then the fastest if that differs. They're borrowed, since a deck may be very
+// long.
+pub fn Kept.solutions(self) -> List<read Solution> {
   if @fastest == @shortest { [@shortest] } else { [@shortest, @fastest] }
 }
 
 pub fn Kept.best(self) -> Score {
   claim result.cards == @shortest.cards.size and result.steps == @fastest.steps
 
-  @shortest.score().best_with(@fastest.score())
+  Score { cards: @shortest.cards.size, steps: @fastest.steps }
+}
+
+spec fn chosen_from(first: Solution, second: Solution) -> Kept {
+  var kept = Kept.new(first)
+  kept.offer(second)
+  kept
 }
 
 // A saved game has just these two solutions, in this order, and they're enough to choose again.
-pub fn Kept.is_chosen_again(self) -> Bool {
-  claim result
-
-  var again = Kept.new(@shortest)
-  again.offer(@fastest)
-  again == self
-}
+pub proof fn is_chosen_again(kept: Kept) { claim chosen_from(kept.shortest, kept.fastest) == kept }

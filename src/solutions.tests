@@ -10,6 +10,12 @@ fn solution_from(drawn: Drawn, label: Str) -> Solution {
   }
 }
 
+test "the best score's cards and steps may come from different solutions" {
+  var kept = Kept.new(solution_from(Drawn { card_count: 1, steps: 3 }, "short"))
+  kept.offer(solution_from(Drawn { card_count: 3, steps: 2 }, "fast"))
+  expect kept.best() == Score { cards: 1, steps: 2 }
+}
+
 test "the kept solutions are the earliest of the best" (first: Drawn, later: List<Drawn>) {
   var found: List<Solution> = [solution_from(first, "first")]
   var kept = Kept.new(found[0])
