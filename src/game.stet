@@ -68,6 +68,8 @@ pub fn Game.answer(edit self, line: Str) -> Text? {
     @progress.seed == old @progress.seed
   }
 
+  // The player is told the true seed. The sentences are spelled out here, since a claim that called
+  // `wording` for them would hold even if they named the wrong one.
   claim if parse_command(line) returns :seed(_) {
     is_same_work(self, old self)
       and result is some(text)
@@ -121,7 +123,7 @@ fn Game.obey(edit self, command: Command) -> Text? {
     :more => @next_page()
     :show_cards => @request_and_cards()
     :show_requests =>
-      reports.request_list(Request.all.map(request => (request, @progress.best(request))))
+      wording.request_list(Request.all.map(request => (request, @progress.best(request))))
     :choose(request) => {
       @request = request
       @replay = none
@@ -129,12 +131,12 @@ fn Game.obey(edit self, command: Command) -> Text? {
     }
     :seed(some(seed)) if seed != @progress.seed =>
       wording.fresh_racks(seed, @progress.change_seed(seed))
-    :seed(_) => "The seed is {@progress.seed}."
-    :hint => "The bartender leans over.\n  {house.hint(@request)}"
+    :seed(_) => wording.seed_in_use(@progress.seed)
+    :hint => wording.from_bartender(house.hint(@request))
     :help => wording.help()
     :quit => {
       @is_over = true
-      "The lights come up. Get home safe."
+      wording.goodbye
     }
   }
 }
@@ -165,7 +167,7 @@ fn Game.recall(edit self, measure: Measure) -> Text {
     self == old self
   }
 
-  kept = @progress.kept(@request) else return "You haven't solved this request yet."
+  kept = @progress.kept(@request) else return wording.not_solved
   @change_cards(:replace_all(kept.by(measure).cards))
 }
 
@@ -230,7 +232,7 @@ fn Game.run(edit self) -> Text {
       @progress.keep(request, found)
       score = found.score()
       unsolved = Request.all.first_where(other => @progress.best(other) is none)
-      "{reports.success(score, house.score(request, racks))}\n{reports.whats_next(unsolved)}"
+      "{reports.success(score, house.score(request, racks))}\n{wording.whats_next(unsolved)}"
     }
   }
 }
@@ -245,7 +247,7 @@ fn Game.watch(edit self, rack: Rack) -> Text {
 
   cards = @puzzle().deck.cards
   program = link(cards)
-  made = attempt(@request, program, rack) else return "That rack doesn't have {@request.wish}."
+  made = attempt(@request, program, rack) else return wording.not_in_rack(@request)
   @replay = Replay.new(cards, program, made)
   @puzzle().example = rack
   @next_page()
@@ -253,5 +255,5 @@ fn Game.watch(edit self, rack: Rack) -> Text {
 
 fn Game.next_page(edit self) -> Text {
   if edit @replay is some(replay) and not replay.is_finished() { return replay.next_page() }
-  "There's no more to see. Type `watch` to start again."
+  wording.no_more_steps
 }

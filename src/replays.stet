@@ -64,7 +64,7 @@ pub fn Replay.next_page(edit self) -> Text {
   footer = if @is_finished() {
     reports.outcome(@made)
   } else {
-    "That's {@steps_shown.with_commas()} of {@made.run.steps.with_commas()} steps. Type `more` to go on."
+    wording.more_steps(@steps_shown, @made.run.steps)
   }
 
   "{indented_table(rows, [:right, :right])}\n{footer}"

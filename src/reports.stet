@@ -1,8 +1,8 @@
-// Tells the player how their cards did. Each function returns lines with no newline after the last.
+// Tells the player how their cards did, for `run` and at the end of `watch`. The game's other
+// sentences are in wording.stet. Each function returns lines with no newline after the last.
 import ./batches { batch_size }
 import ./judging { Attempt, Failures }
 import ./records { Record, rack_text }
-import ./requests { Request }
 import ./solutions { Score }
 import ./wording { indented_table }
 
@@ -84,22 +84,4 @@ pub fn success(yours: Score, house: Score) -> Text {
     {indented_table(rows, [:left, :right, :right, :right])}
     {remark(yours, house)}
     """
-}
-
-pub fn whats_next(unsolved: Request?) -> Text {
-  request = unsolved else return "That's every request. There isn't a dry eye in the place."
-  "Someone at the bar is waiting for {request.title}: type `request {request.number()}`."
-}
-
-// Lists each request, with the player's best score if they've solved it.
-pub fn request_list(bests: [(Request, Score?)]) -> Text {
-  var rows = List<List<Text>>()
-  for (request, best) in bests {
-    rows.push(["{request.number()}", request.title, request.wish])
-    if best is some(score) {
-      rows.push(["", "", "* solved. Best: {score.cards} cards, {score.steps.with_commas()} steps"])
-    }
-  }
-
-  indented_table(rows)
 }

@@ -1,4 +1,8 @@
-// The game's words. Each function returns whole lines, with no newline after the last.
+// The sentences that the game answers with, apart from how the cards did, which is in reports.stet.
+// Each function returns whole lines, with no newline after the last.
+//
+// Titles, hints and the help for each command and sensor are in the tables of what they describe.
+// Messages for standard error aren't answers, and are in main.stet and the table of saves.Flaw.
 import printf
 import unicode
 import ./cards { BadCard, BadLabel, Card, Sensor, cards_text }
@@ -7,6 +11,7 @@ import ./decks { BadEdit }
 import ./progress { Dropped }
 import ./records { BadRack }
 import ./requests { Request }
+import ./solutions { Score }
 
 pub const welcome = """
   THE JUKEBOX PICKS HEARTBREAK
@@ -19,7 +24,10 @@ pub const welcome = """
   `help` lists all the cards and commands.
   """
 
+pub const goodbye = "The lights come up. Get home safe."
 pub const not_saved = "Couldn't save your game."
+pub const not_solved = "You haven't solved this request yet."
+pub const no_more_steps = "There's no more to see. Type `watch` to start again."
 
 const card_help = """
   A rack has 1 to 9 records, each with its own sadness: 9 is the saddest, and 4w
@@ -55,6 +63,34 @@ pub fn welcome_back(solved: Int) -> Text {
 pub fn request_card(request: Request) -> Text {
   "Request {request.number()}: {request.title}\nPlay {request.wish}."
 }
+
+pub fn whats_next(unsolved: Request?) -> Text {
+  request = unsolved else return "That's every request. There isn't a dry eye in the place."
+  "Someone at the bar is waiting for {request.title}: type `request {request.number()}`."
+}
+
+// Lists each request, with the player's best score if they've solved it.
+pub fn request_list(bests: [(Request, Score?)]) -> Text {
+  var rows = List<List<Text>>()
+  for (request, best) in bests {
+    rows.push(["{request.number()}", request.title, request.wish])
+    if best is some(score) {
+      rows.push(["", "", "* solved. Best: {score.cards} cards, {score.steps.with_commas()} steps"])
+    }
+  }
+
+  indented_table(rows)
+}
+
+pub fn from_bartender(hint: Str) -> Text { "The bartender leans over.\n  {hint}" }
+
+pub fn not_in_rack(request: Request) -> Text { "That rack doesn't have {request.wish}." }
+
+pub fn more_steps(shown: Int, total: Int) -> Text {
+  "That's {shown.with_commas()} of {total.with_commas()} steps. Type `more` to go on."
+}
+
+pub fn seed_in_use(seed: Int) -> Text { "The seed is {seed}." }
 
 // The cards are on one line, so that the player can type them again.
 fn no_longer_kept(dropped: Dropped) -> Text {
