@@ -1,18 +1,11 @@
 import ./cards { Action, Card, Program, Sensor }
 import ./commands { Verb }
 import ./helpers {
-  hasty, look, model_run, overtaking_seed, padded, program_from, program_of, steady, tying_seed,
-  unrolled, walk,
+  answer_to, hasty, look, model_run, overtaking_seed, padded, played, program_from, program_of,
+  steady, tying_seed, type_lines, unrolled, walk,
 }
 import ./records { parse_rack, rack_text }
 import ./solutions { Score }
-
-// Returns the answer to the last line.
-fn answer_to(lines: [Str]) -> Text {
-  var game = Game.new(1959), answer = ""
-  for line in lines { answer = game.answer(line) else "" }
-  answer
-}
 
 expect answer_to(["swap", "top: right; jump top"]) == "  2  top:    right\n  3          jump top"
 expect answer_to(["play; swap", "move 2 1"]) == "  1          swap\n  2          play"
@@ -45,8 +38,7 @@ test "a mistake is explained, and changes nothing" {
     ("request 9", "There's no request 9. They go from 1 to 8."),
   )
 
-  var game = Game.new(1959)
-  _ = game.answer("swap")
+  var game = played(1959, ["swap"])
   before = game
   expect game.answer(line) == expected
   expect game == before
@@ -112,19 +104,18 @@ test "the list of requests keeps the best score, and only a solution's" {
 }
 
 test "recall brings back the best solutions, with their labels, and undo takes it back" {
-  var game = Game.new(1959)
-  for line in [walk, "run", "clear", unrolled, "run"] { _ = game.answer(line) }
+  var game = played(1959, [walk, "run", "clear", unrolled, "run"])
   expect game.answer("recall shortest") == answer_to([walk])
 
   // These are `look` with other labels.
   tie = "jump b; a: right; b: jump a unless last; swap; play"
-  for line in ["clear", look, "run", "clear", tie, "run"] { _ = game.answer(line) }
+  type_lines(edit game, ["clear", look, "run", "clear", tie, "run"])
   expect game.answer("RECALL Shortest") == answer_to([look])
   expect game.answer("recall fastest") == answer_to([unrolled])
   expect game.answer("undo") == answer_to([look])
   expect game.answer("undo") == answer_to([tie])
 
-  _ = game.answer("request 2")
+  type_lines(edit game, ["request 2"])
   expect game.answer("recall fastest") == "You haven't solved this request yet."
   expect game.answer("recall : swap") == "  1  recall: swap"
 }
@@ -240,8 +231,7 @@ fn is_model_loop(program: Program, rack: Rack) -> Bool {
 }
 
 fn expect_true_report(request: Request, seed: Int, program: Program) {
-  var game = Game.new(seed)
-  for line in ["request {request.number()}", typed(program)] { _ = game.answer(line) }
+  var game = played(seed, ["request {request.number()}", typed(program)])
   report = game.answer("run") else ""
   racks = deal(request, seed)
   failing = racks.filter(rack => is_model_failure(request, program, rack))
@@ -325,8 +315,7 @@ test "seed changes nothing unless it names another" {
     ("swap; seed 7", "`seed` is a command and not a card, so it needs a line to itself."),
   )
 
-  var game = Game.new(1959)
-  for earlier in [look, "run", "watch"] { _ = game.answer(earlier) }
+  var game = played(1959, [look, "run", "watch"])
   before = game
   expect game.answer(line) == expected
   expect game == before
@@ -337,10 +326,7 @@ expect answer_to(["seed 20270107"]) == "Fresh racks! The seed is now 20270107."
 expect answer_to(["seed 20270107", "seed"]) == "The seed is 20270107."
 
 test "a new seed leaves the request, the cards, undo and watch as they were" {
-  var game = Game.new(1959)
-  for line in ["swap", "play", "run", "request 3", "swap;".repeat(50), "watch 4w 9"] {
-    _ = game.answer(line)
-  }
+  var game = played(1959, ["swap", "play", "run", "request 3", "swap;".repeat(50), "watch 4w 9"])
 
   var unchanged = copy game
   expect game.answer("seed 7") == "Fresh racks! The seed is now 7."
@@ -358,8 +344,7 @@ test "run fails cards on the new seed's racks" {
 
 test "kept solutions come along to a new seed, with their steps on its racks" {
   waltz = "top: jump done if waltz; right; jump top; done: swap; play"
-  var game = Game.new(1959)
-  for line in [look, "run", "clear", unrolled, "run", "request 2", waltz] { _ = game.answer(line) }
+  var game = played(1959, [look, "run", "clear", unrolled, "run", "request 2", waltz])
 
   expect game.answer("seed -3") == "Fresh racks! The seed is now -3."
   expect game.answer("requests") is some(list)
@@ -372,15 +357,14 @@ test "kept solutions come along to a new seed, with their steps on its racks" {
   expect game.answer("seed 7") == "Fresh racks! The seed is now 7."
   expect game.progress.best(:last_record) == Score { cards: 5, steps: 5352 }
   expect game.progress.best(:first_waltz) == Score { cards: 5, steps: 2847 }
-  _ = game.answer("request 1")
+  type_lines(edit game, ["request 1"])
   expect game.answer("recall shortest") == answer_to([look])
   expect game.answer("run") is some(report) and report.count("5  5,852") == 2
   expect game.answer("recall fastest") == answer_to([unrolled])
 }
 
 test "a request is no longer solved if its only solution fails the new racks" {
-  var game = Game.new(0)
-  for line in ["request 2", hasty, "run"] { _ = game.answer(line) }
+  var game = played(0, ["request 2", hasty, "run"])
   expect game.progress.best(:first_waltz) == Score { cards: 16, steps: 2251 }
 
   expect game.answer("seed 7") == """
@@ -398,8 +382,7 @@ test "a solution that passes the new racks takes the place of one that fails the
   // The one that fails is the fastest in the first pair, and the shortest in the second.
   (sound, lucky): (Text, Text) =
     each((steady, hasty), ("jump done if waltz; right; {hasty}", "jump on; on: {hasty}"))
-  var game = Game.new(0)
-  for line in ["request 2", sound, "run", "clear", lucky, "run"] { _ = game.answer(line) }
+  var game = played(0, ["request 2", sound, "run", "clear", lucky, "run"])
   expect game.progress.kept(:first_waltz) is some(kept) and kept.shortest != kept.fastest
 
   expect game.answer("seed 7") is some(answer) and answer.lines()[2..] == ["  {lucky}"]
@@ -408,8 +391,7 @@ test "a solution that passes the new racks takes the place of one that fails the
 
 test "the shortest solution becomes the fastest too, if it's as fast on the new racks" {
   (seed, steps) = each((overtaking_seed, 3008), (tying_seed, 3000))
-  var game = Game.new(1959)
-  for line in ["request 2", steady, "run", "clear", padded, "run"] { _ = game.answer(line) }
+  var game = played(1959, ["request 2", steady, "run", "clear", padded, "run"])
   expect game.answer("recall fastest") == answer_to([padded])
 
   expect game.answer("seed {seed}") == """
@@ -424,19 +406,14 @@ test "the shortest solution becomes the fastest too, if it's as fast on the new 
 
 test "each solution that's dropped is shown, whatever the current request, and can be typed again" {
   lucky: List<Text> = ["jump on; on: {hasty}", "{hasty}; play; play"]
-  var game = Game.new(0)
-  for line in ["request 2", lucky[0], "run", "clear", lucky[1], "run", "request 1"] {
-    _ = game.answer(line)
-  }
+  var game = played(0, ["request 2", lucky[0], "run", "clear", lucky[1], "run", "request 1"])
 
   before = game
 
   lines = (game.answer("seed 7") else "").lines()
   expect lines.size == 5 and game.progress.kept(:first_waltz) is none
 
-  for line in ["seed 0", "request 2", "clear", lines[2], "run", "clear", lines[4], "run"] {
-    _ = game.answer(line)
-  }
+  type_lines(edit game, ["seed 0", "request 2", "clear", lines[2], "run", "clear", lines[4], "run"])
 
   expect game.progress.kept(:first_waltz) == before.progress.kept(:first_waltz)
 }

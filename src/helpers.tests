@@ -1,5 +1,6 @@
-// Builds racks and programs for the other modules' tests, and has a plain model of a run.
+// What the other modules' tests share: decks, games, racks, programs and a plain model of a run.
 import ./cards { Action, Program, link, parse_cards }
+import ./game { Game }
 import ./records { Rack, Record }
 import ./runs { Run }
 
@@ -21,6 +22,24 @@ pub const hasty = "{"jump done if waltz; right; ".repeat(7)}done: swap; play"
 // On these seeds, `steady` takes fewer steps than `padded`, and just as many.
 pub const overtaking_seed = 6577
 pub const tying_seed = 48148
+
+// Returns the answer to the last line.
+pub fn type_lines(edit game: Game, lines: [Str]) -> ignorable Text {
+  var answer = ""
+  for line in lines { answer = game.answer(line) else "" }
+  answer
+}
+
+pub fn played(seed: Int, lines: [Str]) -> Game {
+  var game = Game.new(seed)
+  type_lines(edit game, lines)
+  game
+}
+
+pub fn answer_to(lines: [Str]) -> Text {
+  var game = Game.new(1959)
+  type_lines(edit game, lines)
+}
 
 // Leaves out each record that's as sad as an earlier one.
 pub fn rack_from(first: Record, others: [Record]) -> Rack {

@@ -1,9 +1,5 @@
-import ./helpers { hasty, look, overtaking_seed, padded, steady, tying_seed, unrolled, walk }
-
-fn played(seed: Int, lines: [Str]) -> Game {
-  var game = Game.new(seed)
-  for line in lines { _ = game.answer(line) }
-  game
+import ./helpers {
+  hasty, look, overtaking_seed, padded, played, steady, tying_seed, type_lines, unrolled, walk,
 }
 
 expect save_text(Game.new(-7)) == "seed -7\nrequest 1\n"
@@ -70,7 +66,7 @@ test "the file's comments come first, then its unkept solutions, and then those 
   ]
 
   var game = resume(lines.join("\n"), none)
-  _ = game.answer("seed 7")
+  type_lines(edit game, ["seed 7"])
   expect save_text(game) == """
     seed 7
     request 1
@@ -85,16 +81,16 @@ test "the file's comments come first, then its unkept solutions, and then those 
 
 test "a saved solution that run beats gets no comment" {
   var game = resume("seed 7\nrequest 1\n1 solution {walk}\n", none)
-  for line in ["{look}  # not from the file", "run", "clear"] { _ = game.answer(line) }
+  type_lines(edit game, ["{look}  # not from the file", "run", "clear"])
   expect save_text(game) == "seed 7\nrequest 1\n1 solution {look}\n"
 }
 
 test "without its #, a dropped solution is judged like any other" {
   var game = played(0, ["request 2", hasty, "run", "clear"])
   before = save_text(game)
-  _ = game.answer("seed 7")
+  type_lines(edit game, ["seed 7"])
   expect resume(save_text(game).replace("#", ""), none) fails BadSave.bad_line(3, :not_a_solution)
-  _ = game.answer("seed 0")
+  type_lines(edit game, ["seed 0"])
   expect save_text(resume(save_text(game).replace("#", ""), none)) == before
 }
 
@@ -188,7 +184,7 @@ fn expect_to_come_back(take left: Game, seed: Int) {
 test "any game comes back as it was left" (first_seed: Int, moves: FewMoves) {
   var left = Game.new(first_seed), seed = first_seed
   for move in moves {
-    for line in move.lines() { _ = left.answer(line) }
+    type_lines(edit left, move.lines())
     if move is :change_seed(named) { seed = named }
   }
 
@@ -235,11 +231,11 @@ test "a solution leaves the file's own lines at a new seed only to be a comment"
   var game = played(0, ["request 2"]), comments = List<Text>()
   for round in rounds {
     for at in [round.first, round.second] {
-      for line in ["clear", waltzes[at], "run", "clear"] { _ = game.answer(line) }
+      type_lines(edit game, ["clear", waltzes[at], "run", "clear"])
     }
 
     before = save_text(game)
-    _ = game.answer("seed {telling_seeds[round.seed]}")
+    type_lines(edit game, ["seed {telling_seeds[round.seed]}"])
     after = save_text(game)
     for line in solutions_in(before) {
       if not solutions_in(after).has(line) { comments.push_unique("# {line}") }
@@ -294,7 +290,7 @@ test "every comment and solution of an edited file outlasts any play" (
   expect not opened.contains("\n\n") and save_text(resume(opened, none)) == opened
 
   for move in moves {
-    for line in move.lines() { _ = game.answer(line) }
+    type_lines(edit game, move.lines())
     later = comments_in(save_text(game))
     expect later.first_items(comments.size) == comments
     expect later.size == comments.size or move is :change_seed(_)
