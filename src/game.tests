@@ -1,8 +1,9 @@
 import ./cards { Action, Card, Program, Sensor }
 import ./commands { Verb }
 import ./helpers {
-  answer_to, hasty, look, model_run, overtaking_seed, padded, played, program_from, program_of,
-  steady, tying_seed, type_lines, unrolled, walk,
+  answer_to, hasty, look, lucky_fast, lucky_short, model_run, overshoot, overtaking_seed, padded,
+  played, program_from, program_of, steady, thorough, tie, tying_seed, type_lines, unrolled, walk,
+  waltz,
 }
 import ./records { parse_rack, rack_text }
 import ./solutions { Score }
@@ -107,8 +108,6 @@ test "recall brings back the best solutions, with their labels, and undo takes i
   var game = played(1959, [walk, "run", "clear", unrolled, "run"])
   expect game.answer("recall shortest") == answer_to([walk])
 
-  // These are `look` with other labels.
-  tie = "jump b; a: right; b: jump a unless last; swap; play"
   type_lines(edit game, ["clear", look, "run", "clear", tie, "run"])
   expect game.answer("RECALL Shortest") == answer_to([look])
   expect game.answer("recall fastest") == answer_to([unrolled])
@@ -338,12 +337,11 @@ test "a new seed leaves the request, the cards, undo and watch as they were" {
 }
 
 test "run fails cards on the new seed's racks" {
-  expect answer_to(["top: right; jump top unless last; swap; play", "run", "seed 7", "run"])
+  expect answer_to([overshoot, "run", "seed 7", "run"])
     .starts_with("Not yet. Your 4 cards failed on 50 of 500 racks.\n  Failed on:  8w\n")
 }
 
 test "kept solutions come along to a new seed, with their steps on its racks" {
-  waltz = "top: jump done if waltz; right; jump top; done: swap; play"
   var game = played(1959, [look, "run", "clear", unrolled, "run", "request 2", waltz])
 
   expect game.answer("seed -3") == "Fresh racks! The seed is now -3."
@@ -380,12 +378,11 @@ test "a request is no longer solved if its only solution fails the new racks" {
 
 test "a solution that passes the new racks takes the place of one that fails them" {
   // The one that fails is the fastest in the first pair, and the shortest in the second.
-  (sound, lucky): (Text, Text) =
-    each((steady, hasty), ("jump done if waltz; right; {hasty}", "jump on; on: {hasty}"))
-  var game = played(0, ["request 2", sound, "run", "clear", lucky, "run"])
+  (sound, failing): (Text, Text) = each((steady, hasty), (thorough, lucky_short))
+  var game = played(0, ["request 2", sound, "run", "clear", failing, "run"])
   expect game.progress.kept(:first_waltz) is some(kept) and kept.shortest != kept.fastest
 
-  expect game.answer("seed 7") is some(answer) and answer.lines()[2..] == ["  {lucky}"]
+  expect game.answer("seed 7") is some(answer) and answer.lines()[2..] == ["  {failing}"]
   expect game.answer("recall {each(Measure.all).name}") == answer_to([sound])
 }
 
@@ -405,8 +402,7 @@ test "the shortest solution becomes the fastest too, if it's as fast on the new 
 }
 
 test "each solution that's dropped is shown, whatever the current request, and can be typed again" {
-  lucky: List<Text> = ["jump on; on: {hasty}", "{hasty}; play; play"]
-  var game = played(0, ["request 2", lucky[0], "run", "clear", lucky[1], "run", "request 1"])
+  var game = played(0, ["request 2", lucky_short, "run", "clear", lucky_fast, "run", "request 1"])
 
   before = game
 

@@ -12,12 +12,26 @@ pub const look = "jump look; on: right; look: jump on unless last; swap; play"
 pub const unrolled =
   "jump done if last; on: right; jump done if last; right; jump on unless last; done: swap; play"
 
-// Three solutions to the second request, from the shortest to the longest. `padded` is faster than
-// `steady` on nearly every seed. `hasty` looks at only eight slots, so it passes seed 0's racks,
-// where it's the fastest, and fails seed 7's.
+// This is `look` with other labels, so the two have the same score.
+pub const tie = "jump b; a: right; b: jump a unless last; swap; play"
+
+// This isn't a solution. It steps before it looks, so it runs off a rack of one record.
+pub const overshoot = "top: right; jump top unless last; swap; play"
+
+// Three solutions to the second request. `padded` is `waltz` with a card that's never reached, so
+// it's longer than `steady`, but faster on nearly every seed.
 pub const steady = "jump look; on: right; look: jump on unless waltz; swap; play"
-pub const padded = "top: jump done if waltz; right; jump top; done: swap; play; play"
+pub const waltz = "top: jump done if waltz; right; jump top; done: swap; play"
+pub const padded = "{waltz}; play"
+
+// `hasty` looks for the first waltz in only eight slots, so it passes seed 0's racks, where it's
+// the fastest, and fails seed 7's. `thorough` looks in all nine.
 pub const hasty = "{"jump done if waltz; right; ".repeat(7)}done: swap; play"
+pub const thorough = "jump done if waltz; right; {hasty}"
+
+// These pass and fail just where `hasty` does, so a request can keep both and then lose both.
+pub const lucky_short = "jump on; on: {hasty}"
+pub const lucky_fast = "{hasty}; play; play"
 
 // On these seeds, `steady` takes fewer steps than `padded`, and just as many.
 pub const overtaking_seed = 6577

@@ -1,18 +1,16 @@
-import ./helpers { program_of }
+import ./helpers { overshoot, program_of }
 import ./records { parse_rack, rack_text }
 
 fn judged(cards: Str, racks: [Str]) -> Verdict {
   judge(:last_record, program_of(cards), racks.map(rack => parse_rack(rack)))
 }
 
-// This takes two steps for each move to the right, and two to finish.
-const walk = "top: right; jump top unless last; swap; play"
-
-expect judged(walk, ["1 2", "3 2 1w", "1 2 3 4"]) == :solved(4 + 6 + 8)
+// These cards take two steps for each move to the right, and two to finish.
+expect judged(overshoot, ["1 2", "3 2 1w", "1 2 3 4"]) == :solved(4 + 6 + 8)
 
 test "one failure is enough, wherever it comes" {
   racks: List<Str> = each(["5", "1 2", "2 1"], ["1 2", "5", "2 1"], ["1 2", "2 1", "5"])
-  expect judged(walk, racks) is :failed(Failures { first, count: 1, .. })
+  expect judged(overshoot, racks) is :failed(Failures { first, count: 1, .. })
     and rack_text(first.rack) == "5"
 }
 

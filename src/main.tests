@@ -4,7 +4,7 @@ import server/scenarios {
   set_disk_fault, start_command, write_file,
 }
 import tasks
-import ./helpers { look, overtaking_seed, padded, steady, walk }
+import ./helpers { hasty, look, overtaking_seed, padded, steady, walk, waltz }
 import ./wording { welcome }
 
 fn with_tool(scene: fn()) { scenarios.run(main, autostart: false, scene) }
@@ -99,7 +99,6 @@ test "a game goes on where it was left, with its own seed" with scenarios {
     expect run_command("--save bar.txt --seed 7", input: first)
       == run_command("--seed 7", input: first)
 
-    waltz = "top: jump done if waltz; right; jump top; done: swap; play"
     second = run_command(
       "--save bar.txt",
       input: "undo\nrequest 1\nrecall fastest\nrequest 2\n{waltz}\nrun\nquit\n",
@@ -246,12 +245,11 @@ test "a new seed is saved, and is then the one that --seed has to match" with sc
 test "a solution that a new seed drops stays in the file as a comment, which solves nothing"
     with scenarios {
   with_tool(() => {
-    cards = "{"jump d if waltz; right; ".repeat(7)}d: swap; play"
-    dropping = "{cards}\nrun\nclear\nseed 7\n"
+    dropping = "{hasty}\nrun\nclear\nseed 7\n"
     dropped = """
       Fresh racks! The seed is now 7.
       A solution to request 2 is no longer kept, since it fails on these racks:
-        {cards}
+        {hasty}
       """
 
     input = "request 2\n{dropping}seed 0\nrecall shortest\n"
@@ -260,13 +258,13 @@ test "a solution that a new seed drops stays in the file as a comment, which sol
       and first.stdout.ends_with(
         "{dropped}\nFresh racks! The seed is now 0.\nYou haven't solved this request yet.\n"
       )
-    expect read_file("bar.txt") == "seed 0\nrequest 2\n# 2 solution {cards}\n"
+    expect read_file("bar.txt") == "seed 0\nrequest 2\n# 2 solution {hasty}\n"
 
     // Dropping it again adds no second comment.
     second = run_command("--save bar.txt", input: "requests\n{dropping}")
     expect second.stdout.contains("You've solved 0 of 8") and not second.stdout.contains("Best:")
     expect second.exit_code == 0 and second.stdout.ends_with("{dropped}\n")
-    expect read_file("bar.txt") == "seed 7\nrequest 2\n# 2 solution {cards}\n"
+    expect read_file("bar.txt") == "seed 7\nrequest 2\n# 2 solution {hasty}\n"
   })
 }
 

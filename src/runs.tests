@@ -1,10 +1,10 @@
 import ./cards { Condition }
-import ./helpers { model_run, program_from, program_of, rack_from }
+import ./helpers { model_run, overshoot, program_from, program_of, rack_from }
 import ./records { Record, parse_rack }
 
 fn run_text(cards: Str, rack: Str) -> Run { run(program_of(cards), parse_rack(rack)) }
 
-expect run_text("top: right; jump top unless last; swap; play", "3 1 2w")
+expect run_text(overshoot, "3 1 2w")
   == Run { steps: 6, ending: :stopped(:played(Record { sadness: 2, is_waltz: true })) }
 
 expect run([], parse_rack("1")) == Run { steps: 1, ending: :stopped(:out_of_cards) }

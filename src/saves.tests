@@ -1,5 +1,6 @@
 import ./helpers {
-  hasty, look, overtaking_seed, padded, played, steady, tying_seed, type_lines, unrolled, walk,
+  hasty, look, lucky_fast, lucky_short, overtaking_seed, padded, played, steady, thorough, tie,
+  tying_seed, type_lines, unrolled, walk, waltz,
 }
 
 expect save_text(Game.new(-7)) == "seed -7\nrequest 1\n"
@@ -21,7 +22,6 @@ test "a request has a line for its cards, and one for each different solution" {
 }
 
 test "an edited save is read in any order, and its solutions are judged in the file's order" {
-  tie = "jump b; a: right; b: jump a unless last; swap; play"
   lines: List<Str> = [
     "# Friday night",
     "SEED 1959",
@@ -54,13 +54,12 @@ test "an edited save is read in any order, and its solutions are judged in the f
 }
 
 test "the file's comments come first, then its unkept solutions, and then those that seed drops" {
-  lucky: List<Text> = ["jump on; on: {hasty}", "{hasty}; play; play"]
   lines: List<Text> = [
     "seed 0",
     "request 1",
-    "2 solution {lucky[1]}; play",
-    "2 solution {lucky[1]}",
-    "2 solution {lucky[0]}",
+    "2 solution {lucky_fast}; play",
+    "2 solution {lucky_fast}",
+    "2 solution {lucky_short}",
     "1 solution {walk}",
     "1 solution {look}  # mine",
   ]
@@ -72,10 +71,10 @@ test "the file's comments come first, then its unkept solutions, and then those 
     request 1
     1 solution {look}
     # mine
-    # 2 solution {lucky[1]}; play
+    # 2 solution {lucky_fast}; play
     # 1 solution {walk}
-    # 2 solution {lucky[0]}
-    # 2 solution {lucky[1]}\n
+    # 2 solution {lucky_short}
+    # 2 solution {lucky_fast}\n
     """
 }
 
@@ -139,16 +138,21 @@ test "a seed that's asked for has to be the saved one" {
   expect resume("seed 7\nrequest 1\n", 1959) fails BadSave.other_seed(7)
 }
 
-type Move = add(Card) | solve(Way) | choose(Request) | type_line(Typed) | change_seed(Int)
+type Move = add(Card) | solve(TrialAt) | choose(Request) | type_line(Typed) | change_seed(Int)
 
-table Way | request: Request | cards: Str {
-  slow    | :last_record     | walk
-  short   | :last_record     | look
-  tied    | :last_record     | "jump b; a: right; b: jump a unless last; swap; play"
-  fast    | :last_record     | unrolled
-  wrong   | :saddest         | look
-  waltz   | :first_waltz     | "top: jump done if waltz; right; jump top; done: swap; play"
-}
+// A deck, and the request that it's tried on.
+data Trial { request: Request, cards: Text, passes: Bool = true }
+
+const trials: List<Trial> = [
+  Trial { request: :last_record, cards: walk },
+  Trial { request: :last_record, cards: look },
+  Trial { request: :last_record, cards: tie },
+  Trial { request: :last_record, cards: unrolled },
+  Trial { request: :saddest, cards: look, passes: false },
+  Trial { request: :first_waltz, cards: waltz },
+]
+
+type TrialAt = Int where 0 <= it < trials.size
 
 table Typed  | line: Str {
   undo       | "undo"
@@ -164,7 +168,7 @@ type FewMoves = List<Move> where it.size <= 12
 fn Move.lines(self) -> List<Text> {
   match self {
     :add(card) => ["{card.label_text()} {card.action_text()}"]
-    :solve(way) => ["request {way.request.number()}", "clear", way.cards, "run"]
+    :solve(at) => ["request {trials[at].request.number()}", "clear", trials[at].cards, "run"]
     :choose(request) => ["request {request.number()}"]
     :type_line(typed) => [typed.line]
     :change_seed(seed) => ["seed {seed}"]
@@ -209,14 +213,7 @@ fn comments_in(text: Str) -> List<Text> {
 }
 
 // Each of these solves the second request on seed 0, and on some or all of the seeds below.
-const waltzes: List<Text> = [
-  steady,
-  padded,
-  hasty,
-  "jump on; on: {hasty}",
-  "{hasty}; play; play",
-  "jump done if waltz; right; {hasty}",
-]
+const waltzes: List<Text> = [steady, padded, hasty, lucky_short, lucky_fast, thorough]
 
 const telling_seeds: List<Int> = [0, 2, 7, overtaking_seed, tying_seed]
 
@@ -246,17 +243,17 @@ test "a solution leaves the file's own lines at a new seed only to be a comment"
 }
 
 // A line that a player adds to the file. With neither part, it's blank.
-data Added { solution: Way?, in_capitals: Bool, remark: Remark? }
-type Remark = words(Text) | commented_out(Way)
+data Added { solution: TrialAt?, in_capitals: Bool, remark: Remark? }
+type Remark = words(Text) | commented_out(TrialAt)
 type FewAdded = List<Added> where it.size <= 12
 
-fn Way.line(self) -> Text { "{@request.number()} solution {@cards}" }
+fn Trial.line(self) -> Text { "{@request.number()} solution {@cards}" }
 
 // The comment, on one line and with no white space at its end.
 fn Remark.comment(self) -> Text {
   match self {
     :words(words) => "#{words.replace("\n", "")}."
-    :commented_out(way) => "# {way.line()}"
+    :commented_out(at) => "# {trials[at].line()}"
   }
 }
 
@@ -266,9 +263,10 @@ test "every comment and solution of an edited file outlasts any play" (
 ) {
   var text = "seed 1959\nrequest 1\n", comments = List<Text>(), solutions = List<Text>()
   for line in added {
-    if line.solution is some(way) and way != :wrong {
-      text.add(if line.in_capitals { way.line().upper_ascii() } else { way.line() })
-      solutions.push(way.line())
+    if line.solution is some(at) and trials[at].passes {
+      solution = trials[at].line()
+      text.add(if line.in_capitals { solution.upper_ascii() } else { solution })
+      solutions.push(solution)
     }
 
     if line.remark is some(remark) {
