@@ -22,26 +22,44 @@ pub type HeldFile {
 // Two sittings that start together may each see the other's lock, so they step back and try again.
 const lock_tries = 3
 
-fn set_lock(path: Path, file: OpenFile, kind: system.Lock) {
-  if Disk.lock(file, 0, 1, kind) is :failed(reason) { fail io.error(path, reason) }
+// A lock covers a range of bytes. Every sitting uses the first byte, which needn't exist.
+const lock_start = 0
+const lock_size = 1
+
+fn lock(path: Path, file: io.File) {
+  if Disk.lock(file.handle, lock_start, lock_size, :shared) is :failed(reason) {
+    fail io.error(path, reason)
+  }
+}
+
+fn is_locked_by_another(path: Path, file: io.File) -> Bool {
+  match Disk.is_locked(file.handle, lock_start, lock_size) {
+    :locked => true
+    :unlocked => false
+    :failed(reason) => fail io.error(path, reason)
+  }
 }
 
 fn is_named(path: Path, file: io.File) -> Bool {
   io.stat(path) is some(named) and named.is_same_file(file.stat())
 }
 
+// Returns none if another sitting is in the way. That closes the file, and so drops this lock too.
+fn try_to_open_alone(path: Path) -> io.File? {
+  file = file_details.open_regular_file(path)
+
+  // Each sitting locks before it looks, so two can't both miss each other.
+  lock(path, file)
+  if is_locked_by_another(path, file) { return none }
+
+  // Another sitting may have saved since the file was opened, and so let go of it.
+  if not is_named(path, file) { return none }
+  file
+}
+
 fn open_alone(path: Path) -> io.File {
   for _ in 0..lock_tries {
-    file = file_details.open_regular_file(path)
-    set_lock(path, file.handle, :shared)
-    match Disk.is_locked(file.handle, 0, 1) {
-      // Another sitting may have saved since the file was opened, and so let go of it.
-      :unlocked => if is_named(path, file) { return file }
-      :locked => {}
-      :failed(reason) => fail io.error(path, reason)
-    }
-
-    _ = take file
+    if try_to_open_alone(path) is some(file) { return file }
     _ = tasks.sleep(1ms * (1 + Random.below(20)))
   }
 
@@ -79,17 +97,21 @@ fn open_folder(target: Path) -> OpenFile {
   folder
 }
 
+// A `:writable` draft takes the permissions of the file that it replaces, so a private file stays
+// private. This mode is used only if there's no such file, and then less the umask, as is usual.
+const new_file_mode = 0o666
+
 // Writes the text to a hidden file beside the target, ready to take its place.
 fn write_draft(target: Path, text: Str) -> Locked {
   name = target.name() else fail io.error(target, :invalid)
   folder = open_folder(target)
-  file = match Disk.draft(folder, name.bytes, :writable, 0o666) {
+  file = match Disk.draft(folder, name.bytes, :writable, new_file_mode) {
     :ok(opened) => io.File.of(opened, target.display())
     :failed(reason) => fail io.error(target, reason)
   }
 
   {
-    set_lock(target, file.handle, :shared)
+    lock(target, file)
     file.write_at(0, text)
     file.sync()
   } catch e {
@@ -100,7 +122,10 @@ fn write_draft(target: Path, text: Str) -> Locked {
   Locked { file, folder }
 }
 
-// Renames the draft to its target, and leaves it open.
+// Renames the draft to its target, and leaves it open, since closing it would drop its lock.
+//
+// Disk.publish has to be told whether to go on if its task is canceled. Nothing cancels a sitting's
+// task, but the draft is whole and synced by now, so there would be no reason to stop.
 fn publish(draft: io.File) {
   match Disk.publish(draft.handle, even_if_canceled: true, stays_open: true) {
     :done => {}
@@ -111,8 +136,12 @@ fn publish(draft: io.File) {
 
 // Makes `locked` the file that has the name now, and lets go of nothing until that's known.
 fn HeldFile.follow_name(edit self) {
-  has_name = @in_doubt is some(draft) and is_named(@path, draft.file)
-  if @in_doubt.take() is some(draft) and has_name { @locked = draft }
+  // `is_named` may fail, so the draft stays in `in_doubt`, and locked, until it has answered.
+  if edit @in_doubt is some(draft) and is_named(@path, draft.file) {
+    swap(edit @locked, edit draft)
+  }
+
+  @in_doubt = none  // This closes whichever of the two wasn't chosen.
 
   // If an editor has replaced the file or removed it, another sitting may have it by now.
   if not is_named(@path, @locked.file) { self = HeldFile.open(@path) }

@@ -61,18 +61,8 @@ test "a file isn't replaced in a folder that can't be read, and so can't be sync
   expect io.read_text("drop/bar.txt") == "mine"
 }
 
-test "a save that fails at any point leaves a whole file, which is still held" {
-  var held = holding("old")
-  Fs.failing_changes = [each(0..12)]
-  held.save("new") catch _ {}
-  Fs.failing_changes = []
-  expect io.read_text("bar.txt") is "old" | "new"
-  expect HeldFile.open("bar.txt") fails io.Error { reason: :busy, .. }
-  held.save("newer")
-  expect io.read_text("bar.txt") == "newer"
-}
-
-// A save makes fewer calls than this, so failing each of these in turn leaves none out.
+// A save makes fewer calls than this, so failing each of these in turn leaves none out. They
+// include its writes, which the fake disk may tear, and its syncs and its rename.
 const call_limit = 32
 
 test "a save's calls are within the limit" {
