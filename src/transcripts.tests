@@ -267,3 +267,13 @@ test "the game goes on after each kind of mistake" {
       A swap changes what's in the slot. Try working from right to left.
     """)
 }
+
+const readme: Str = embed "../README.md"
+
+test "the first game in README.md runs as shown" {
+  (_, some(rest)) = readme.cut_text("### A first game\n") else panic("the section is there")
+  section = rest.cut_text("\n#").0
+  shown = section.lines().filter_map(line => line.strip_prefix("    ")).join("\n")
+  expect shown.contains("Solved!")
+  expect_transcript(shown)
+}
